@@ -1,0 +1,17 @@
+# Notes
+
+## Open questions about the spec
+- **Does a closed square's probability stay frozen?** We read "keep their probability" as "closing a square changes no odds". Its odds still rise after an empty dive elsewhere, as any square's do.
+- **Can an empty dive be entered for a closed square?** We say yes, with a warning, since the square may have been closed after the dive. It's only never *assigned* a dive.
+- **What if the empty dives rule out every square?** No map could then total one, so the dive is refused and nothing is saved. An account or a certain detection has to be corrected first.
+- **Must every remaining dive be allocated?** We leave a dive unassigned when it would have no chance in any open square.
+- **Are repeated dives independent?** We assume so: each dive in a square has the same chance, and no dive reports a wreck that isn't there.
+
+## Rules that must always hold
+1. The map totals exactly one, and so do the standings of the accounts.
+2. The odds are the exact ones that Bayes' rule gives. Nothing is rounded on the way.
+3. The same dives give the same odds, in whatever order they're entered.
+4. An empty dive rules out a square only if detection there was certain.
+5. A closed square keeps its probability, and is never assigned a dive.
+6. The plan uses no more dives than are left, and no other allocation of them is likelier to find the wreck.
+7. A dive that's entered is saved whole or not at all, and never costs us what was already in the file.
