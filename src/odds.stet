@@ -1,0 +1,54 @@
+// Chances of outcomes of which exactly one is true, such as the square that holds the wreck.
+import big { Nat }
+import ./fraction { Fraction }
+
+// An outcome's chance is its part of the whole.
+pub type Odds { pub readonly parts: List<Nat>, pub readonly whole: Nat }
+  // The chances total exactly one.
+  claim @whole.value() > 0 and @parts.sum(part => part.value()) == @whole.value()
+
+// Returns none if every part is zero, since no scale could make those total one.
+pub fn Odds.of_parts(take parts: List<Nat>) -> Odds? {
+  claim (result is none) == every part in old parts { part.value() == 0 }
+  claim if result is some(odds) { odds.parts == old parts }
+
+  whole = total(parts)
+  if whole.is_zero() { none } else { Odds { parts, whole } }
+}
+
+// Scales the weights to total one. Returns none if they're all zero.
+pub fn Odds.of_weights(weights: [Fraction]) -> Odds? {
+  claim (result is none) == every weight in weights { weight.top.value() == 0 }
+  claim if result is some(odds) { is_in_proportion(odds.parts, weights) }
+
+  Odds.of_parts(fraction.over_common_bottom(weights).tops)
+}
+
+// Each part is its weight times one scale, which is the same for all.
+pub spec fn is_in_proportion(parts: [Nat], weights: [Fraction]) -> Bool {
+  parts.size == weights.size and any scale: Nat {
+    scale.value() > 0 and every at, weight in weights {
+      parts[at].value() * weight.bottom.value() == weight.top.value() * scale.value()
+    }
+  }
+}
+
+pub fn Odds.chance(self, outcome: Size) -> Fraction {
+  require outcome < @parts.size
+  claim result.top == @parts[outcome] and result.bottom == @whole
+
+  Fraction(@parts[outcome], @whole)
+}
+
+pub fn total(numbers: [Nat]) -> Nat {
+  claim result.value() == numbers.sum(number => number.value())
+
+  var sum = Nat.zero()
+  for at, number in numbers {
+    invariant sum.value() == numbers[..at].sum(each => each.value())
+
+    sum = sum.add(number)
+  }
+
+  sum
+}

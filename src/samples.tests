@@ -1,0 +1,18 @@
+// Helpers with which tests write odds and chances as text, such as "1/2 1/4 1/4".
+import ./detection { Detection }
+import ./fraction { Fraction }
+import ./odds { Odds }
+
+pub fn fractions(text: Str) -> List<Fraction> {
+  text.words().map(word => Fraction.parse(word) else panic("the test wrote a fraction"))
+}
+
+pub fn odds_of(weights: Str) -> Odds {
+  Odds.of_weights(fractions(weights)) else panic("the test wrote a weight above zero")
+}
+
+pub fn detection_of(chances: Str) -> Detection { Detection(fractions(chances)) }
+
+pub fn odds_text(given: Odds) -> Text {
+  List.filled_by(given.parts.size, at => given.chance(at).exact_text()).join(" ")
+}
