@@ -1,0 +1,102 @@
+// Allocates the remaining dives so that they're as likely as possible to find the wreck.
+part proofs/plan
+
+import big { Nat }
+import ./detection { Detection, all_miss }
+import ./fraction { Fraction }
+import ./odds { Odds }
+
+// All that a plan depends on. Each list has an item for each square.
+pub data Prospects { squares: Odds, sight: Detection, closed: List<Bool>, dives_left: Size }
+  where sight.misses.size == squares.parts.size and closed.size == squares.parts.size
+
+// The chance that `dives` dives in this square find the wreck: it's there, and they don't all miss.
+// It's multiplied by `denominator`, which is the same for every square and every plan.
+pub spec fn Prospects.found(self, square: Int, dives: Int) -> Int {
+  if not 0 <= square < @closed.size { return 0 }
+  scale = @sight.scale.value()
+  missed = all_miss(@sight.misses[square].value(), scale, dives, @dives_left)
+  @squares.parts[square].value() * (big.power(scale, @dives_left) - missed)
+}
+
+pub spec fn Prospects.denominator(self) -> Int {
+  @squares.whole.value() * big.power(@sight.scale.value(), @dives_left)
+}
+
+// A plan is the number of dives in each square.
+pub spec fn Prospects.success(self, plan: [Size]) -> Int {
+  range_list(0, plan.size).sum(square => @found(square, plan[square]))
+}
+
+pub spec fn Prospects.allows(self, plan: [Size]) -> Bool {
+  plan.size == @closed.size
+    and plan.sum() <= @dives_left
+    and every square, dives in plan { dives <= @dives_left and (dives == 0 or not @closed[square]) }
+}
+
+// Gives each dive in turn to the square where it adds most, or the first of several that tie. That
+// is the best plan, because a square's next dive never adds more than its last one did. Dives that
+// would add nothing are left out.
+pub fn Prospects.best_plan(self) -> List<Size> {
+  claim @allows(result)
+  claim every rival: List<Size> {
+    if @allows(rival) { @success(rival) <= @success(result) }
+  }
+
+  var plan = List.filled(@closed.size, Size(0)), used: Size = 0
+  var gains = @first_gains()
+  loop {
+    invariant plan.size == @closed.size and gains.size == @closed.size
+    invariant used == plan.sum() and used <= @dives_left
+    invariant every square, dives in plan { dives <= used and (dives == 0 or not @closed[square]) }
+    invariant every square, gain in gains { gain.value() == @gain(square, plan[square]) }
+
+    // Moving one dive to another square wouldn't help.
+    invariant every square, dives in plan {
+      dives == 0 or every gain in gains { gain.value() <= @gain(square, dives - 1) }
+    }
+
+    best = first_largest(gains)
+    if used == @dives_left or gains[best].is_zero() {
+      prove every rival: List<Size> {
+        if @allows(rival) { @success(rival) <= @success(plan) }
+      } by {
+        if @allows(rival) { no_rival_is_better(self, plan, rival, gains[best].value()) }
+      }
+
+      return plan
+    }
+
+    proof gain_shrinks(self, best, plan[best])
+    gains[best] = fraction.divide_exactly(gains[best].mul(@sight.misses[best]), @sight.scale)
+    plan[best] += 1
+    used += 1
+  }
+}
+
+fn Prospects.first_gains(self) -> List<Nat> {
+  claim result.size == @closed.size
+  claim every square, gain in result { gain.value() == @gain(square, 0) }
+
+  certainty = @sight.scale.pow(@dives_left)
+  List.filled_by(@closed.size, square => {
+    hit = @sight.scale.checked_sub(@sight.misses[square]) else panic("no miss is over the scale")
+    if @closed[square] { Nat.zero() } else { @squares.parts[square].mul(hit).mul(certainty) }
+  })
+}
+
+fn first_largest(numbers: [Nat]) -> Size {
+  require numbers.size > 0
+  claim result < numbers.size
+  claim every number in numbers { number.value() <= numbers[result].value() }
+
+  var best: Size = 0
+  for at, number in numbers {
+    invariant best < numbers.size
+    invariant every earlier in numbers[..at] { earlier.value() <= numbers[best].value() }
+
+    if number.compare(numbers[best]) > 0 { best = at }
+  }
+
+  best
+}

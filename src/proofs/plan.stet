@@ -1,0 +1,130 @@
+// Why giving each dive to the square where it adds most makes the best plan.
+part of plan
+
+// What one more dive adds to `found` in a square that has `dives` already, times the scale of the
+// misses. A closed square has nothing to offer.
+spec fn Prospects.gain(self, square: Int, dives: Int) -> Int {
+  if not 0 <= square < @closed.size or @closed[square] { return 0 }
+  scale = @sight.scale.value()
+  miss = @sight.misses[square].value()
+  @squares.parts[square].value() * (scale - miss) * all_miss(miss, scale, dives, @dives_left)
+}
+
+proof fn one_more_miss(miss: Int, scale: Int, dives: Int, most: Int) {
+  require 0 <= miss <= scale, 0 <= dives < most
+  claim all_miss(miss, scale, dives + 1, most) * scale == all_miss(miss, scale, dives, most) * miss
+  claim all_miss(miss, scale, dives, most) >= 0
+
+  big.power_is_nonnegative(miss, dives)
+  big.power_is_nonnegative(scale, most - dives)
+}
+
+proof fn gain_shrinks(given: Prospects, square: Int, dives: Int) {
+  require 0 <= square < given.closed.size, 0 <= dives < given.dives_left
+  claim given.gain(square, dives + 1) * given.sight.scale.value()
+    == given.gain(square, dives) * given.sight.misses[square].value()
+  claim given.gain(square, dives + 1) <= given.gain(square, dives)
+
+  one_more_miss(
+    given.sight.misses[square].value(),
+    given.sight.scale.value(),
+    dives,
+    given.dives_left,
+  )
+}
+
+proof fn gain_is_what_a_dive_adds(given: Prospects, square: Int, dives: Int) {
+  require 0 <= square < given.closed.size, not given.closed[square], 0 <= dives < given.dives_left
+  claim given.sight.scale.value() * given.found(square, dives + 1)
+    == given.sight.scale.value() * given.found(square, dives) + given.gain(square, dives)
+
+  one_more_miss(
+    given.sight.misses[square].value(),
+    given.sight.scale.value(),
+    dives,
+    given.dives_left,
+  )
+}
+
+// What a square's dives find, less a price for each of them.
+spec fn Prospects.profit(self, square: Int, dives: Int, price: Int) -> Int {
+  @sight.scale.value() * @found(square, dives) - price * dives
+}
+
+// Once a dive adds no more than the price, neither does any later one.
+proof fn more_dives_do_not_pay(given: Prospects, square: Int, dives: Int, more: Int, price: Int) {
+  require 0 <= square < given.closed.size, not given.closed[square]
+  require 0 <= dives <= more <= given.dives_left, given.gain(square, dives) <= price
+  decreases more - dives
+  claim given.profit(square, more, price) <= given.profit(square, dives, price)
+
+  if dives < more {
+    gain_shrinks(given, square, dives)
+    gain_is_what_a_dive_adds(given, square, dives)
+    more_dives_do_not_pay(given, square, dives + 1, more, price)
+  }
+}
+
+// If the last dive added at least the price, so did every earlier one.
+proof fn fewer_dives_do_not_pay(given: Prospects, square: Int, dives: Int, fewer: Int, price: Int) {
+  require 0 <= square < given.closed.size, not given.closed[square]
+  require 0 <= fewer < dives <= given.dives_left, given.gain(square, dives - 1) >= price
+  decreases dives - fewer
+  claim given.profit(square, fewer, price) <= given.profit(square, dives, price)
+
+  gain_is_what_a_dive_adds(given, square, dives - 1)
+  if fewer < dives - 1 {
+    gain_shrinks(given, square, dives - 2)
+    fewer_dives_do_not_pay(given, square, dives - 1, fewer, price)
+  }
+}
+
+// At this price, the plan makes the most profit in each square. A rival can't save on the price,
+// either because the plan has as many dives as are allowed or because they're free.
+proof fn no_rival_is_better(given: Prospects, plan: [Size], rival: [Size], price: Int) {
+  require given.allows(plan), given.allows(rival)
+  require price == 0 or (price > 0 and plan.sum() == given.dives_left)
+  require every square, dives in plan {
+    given.gain(square, dives) <= price and (dives == 0 or given.gain(square, dives - 1) >= price)
+  }
+
+  claim given.success(rival) <= given.success(plan)
+
+  profit_so_far(given, plan, rival, price, plan.size)
+  scaling_keeps_order(rival.sum(), plan.sum(), price)
+  scaling_keeps_order(given.success(rival), given.success(plan), given.sight.scale.value())
+}
+
+spec fn Prospects.profit_up_to(self, plan: [Size], price: Int, end: Int) -> Int {
+  if not 0 <= end <= plan.size { return 0 }
+  @sight.scale.value() * range_list(0, end).sum(square => @found(square, plan[square]))
+    - price * plan[..end].sum()
+}
+
+proof fn profit_of_next_square(given: Prospects, plan: [Size], price: Int, square: Int) {
+  require 0 <= square < plan.size
+  claim given.profit_up_to(plan, price, square + 1)
+    == given.profit_up_to(plan, price, square) + given.profit(square, plan[square], price)
+}
+
+proof fn profit_so_far(given: Prospects, plan: [Size], rival: [Size], price: Int, end: Int) {
+  require given.allows(plan), given.allows(rival), 0 <= end <= plan.size
+  require every square, dives in plan {
+    given.gain(square, dives) <= price and (dives == 0 or given.gain(square, dives - 1) >= price)
+  }
+
+  decreases end
+  claim given.profit_up_to(rival, price, end) <= given.profit_up_to(plan, price, end)
+
+  if end > 0 {
+    square = end - 1
+    profit_so_far(given, plan, rival, price, square)
+    profit_of_next_square(given, plan, price, square)
+    profit_of_next_square(given, rival, price, square)
+    if rival[square] > plan[square] {
+      more_dives_do_not_pay(given, square, plan[square], rival[square], price)
+    } else if rival[square] < plan[square] {
+      fewer_dives_do_not_pay(given, square, plan[square], rival[square], price)
+    }
+  }
+}
