@@ -74,6 +74,39 @@ pub fn Prospects.best_plan(self) -> List<Size> {
   }
 }
 
+// Returns the square where a single dive is likeliest to find the wreck. The best plan begins
+// there.
+pub fn Prospects.next_square(self) -> Size? {
+  Prospects { ..self, dives_left: min(@dives_left, 1) }.best_plan().find(1)
+}
+
+// Returns the chance that this many dives in this square find the wreck.
+pub fn Prospects.chance_in(self, square: Size, dives: Size) -> Fraction {
+  require square < @closed.size, dives <= @dives_left
+  claim result.top.value() == @found(square, dives) and result.bottom.value() == @denominator()
+
+  Fraction(@count_found(square, dives), @squares.whole.mul(@sight.scale.pow(@dives_left)))
+}
+
+// Returns the chance that some dive of the plan finds the wreck.
+pub fn Prospects.chance_of(self, plan: [Size]) -> Fraction {
+  require plan.size == @closed.size, plan.all(dives => dives <= @dives_left)
+  claim result.top.value() == @success(plan) and result.bottom.value() == @denominator()
+
+  found = List.filled_by(plan.size, square => @count_found(square, plan[square]))
+  Fraction(odds.total(found), @squares.whole.mul(@sight.scale.pow(@dives_left)))
+}
+
+fn Prospects.count_found(self, square: Size, dives: Size) -> Nat {
+  require square < @closed.size, dives <= @dives_left
+  claim result.value() == @found(square, dives)
+
+  if dives == 0 { return Nat.zero() }  // This is most squares, and saves their two powers.
+  missed = @sight.all_miss(square, dives, @dives_left)
+  seen = @sight.scale.pow(@dives_left).checked_sub(missed) else panic("no chance is over one")
+  @squares.parts[square].mul(seen)
+}
+
 fn Prospects.first_gains(self) -> List<Nat> {
   claim result.size == @closed.size
   claim every square, gain in result { gain.value() == @gain(square, 0) }

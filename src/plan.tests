@@ -32,3 +32,19 @@ test "no dive is assigned where it couldn't find anything" {
   expect prospects("1 1 0", "1 0 1/2", 5).best_plan() == [1, 0, 0]
   expect prospects("1 1", "1/2 1/2", 0).best_plan() == [0, 0]
 }
+
+test "a plan's chance is the sum of its squares' chances" {
+  given = prospects("3 1", "1/2 1/3", 3)
+  expect given.chance_in(0, 2).exact_text() == "9/16"
+  expect given.chance_in(1, 1).exact_text() == "1/12"
+  expect given.chance_of([2, 1]).exact_text() == "31/48"
+  expect given.chance_of([0, 0]).exact_text() == "0"
+}
+
+test "the next dive is the best single one, even if another square gets more dives" {
+  given = prospects("3 1", "10% 90%", 4)
+  expect given.best_plan() == [3, 1]
+  expect given.next_square() == 1
+  expect prospects("3 1", "10% 90%", 0).next_square() is none
+  expect prospects("3 1", "10% 90%", 4, closed: [0, 1]).next_square() is none
+}
