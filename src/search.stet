@@ -1,0 +1,71 @@
+// All that the expedition has entered, and what follows from it.
+import ./belief { Belief, Prior }
+import ./detection { Detection }
+import ./grid { Grid }
+import ./odds { Odds }
+import ./plan { Prospects }
+
+// `spread` says where the wreck is if this account is the true one.
+pub data Account { name: Text, spread: Odds }
+
+pub data Search {
+  bay: Grid,
+  sight: Detection,
+  accounts: List<Account>,
+  weights: Odds,            // of the accounts, before any dive
+  closed: List<Size>,       // squares that mustn't be dived
+  empty_dives: List<Size>,  // the square of each dive that found nothing
+  total_dives: Size,        // those that have been made, and those that are left
+} where weights.parts.size == accounts.size and empty_dives.size <= total_dives
+
+// Where the search stands, and what to do next. `empty` and `plan` count each square's dives.
+pub data Outlook { empty: List<Size>, belief: Belief, prospects: Prospects, plan: List<Size> }
+
+// The dives have ruled out every square, so something that was entered is wrong.
+pub data Contradiction {}
+
+pub fn Search.outlook(self) -> Outlook {
+  claim if succeeds {
+    every square, dives in result.plan { dives == 0 or not @closed.has(square) }
+  }
+
+  claim if succeeds { @empty_dives.size + result.plan.sum() <= @total_dives }
+
+  // The plan is the best one for the updated odds, all the open squares and all the dives left.
+  claim if succeeds {
+    result.prospects.squares == result.belief.squares
+      and result.prospects.sight == @sight
+      and result.prospects.dives_left == @total_dives - @empty_dives.size
+      and every square, is_closed in result.prospects.closed { is_closed == @closed.has(square) }
+  }
+
+  claim if succeeds {
+    every rival: List<Size> {
+      if result.prospects.allows(rival) {
+        result.prospects.success(rival) <= result.prospects.success(result.plan)
+      }
+    }
+  }
+
+  // The odds depend on how many dives each square has had, and not on which squares are closed.
+  claim if succeeds {
+    result.empty == belief.tally(@empty_dives, @bay.square_count())
+      and belief.after_dives(@prior(), @sight, result.empty) == result.belief
+  }
+
+  count = @bay.square_count()
+  empty = belief.tally(@empty_dives, count)
+  updated = belief.after_dives(@prior(), @sight, empty) else fail Contradiction {}
+  prospects = Prospects {
+    squares: updated.squares,
+    sight: @sight,
+    closed: belief.tally(@closed, count).map(mentions => mentions > 0),
+    dives_left: @total_dives - @empty_dives.size,
+  }
+
+  Outlook { empty, belief: updated, plan: prospects.best_plan(), prospects }
+}
+
+pub fn Search.prior(self) -> Prior {
+  Prior(@weights, @accounts.map(account => account.spread), @bay.square_count())
+}

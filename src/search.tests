@@ -1,0 +1,38 @@
+import ./samples { detection_of, odds_of, odds_text }
+
+fn sample(closed: [Size], empty_dives: [Size]) -> Search {
+  Search {
+    bay: Grid { columns: 2, rows: 1 },
+    sight: detection_of("1 1/2"),
+    accounts: [Account { name: "Diver", spread: odds_of("1 2") }],
+    weights: odds_of("1"),
+    closed,
+    empty_dives,
+    total_dives: 3,
+  }
+}
+
+test "an empty dive changes the odds and leaves one dive fewer" {
+  outlook = sample([], [1]).outlook()
+  expect odds_text(outlook.belief.squares) == "1/2 1/2"
+  expect outlook.plan == [1, 1]
+}
+
+test "closing a square changes the plan and not the odds" {
+  outlook = sample([0, 0], [1]).outlook()
+  expect odds_text(outlook.belief.squares) == "1/2 1/2"
+  expect outlook.plan == [0, 2]
+}
+
+test "a closed square can hold all that's left of the odds" {
+  outlook = sample([1], [0]).outlook()
+  expect odds_text(outlook.belief.squares) == "0 1"
+  expect outlook.plan == [0, 0]
+}
+
+test "dives that leave the wreck nowhere are a contradiction" {
+  expect Search {
+    ..sample([], [0, 1]),
+    sight: detection_of("1 1"),
+  }.outlook() fails Contradiction {}
+}
