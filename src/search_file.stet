@@ -1,0 +1,173 @@
+// Reads the text file in which the expedition enters its search. README.md has the format.
+import unicode
+import ./detection { Detection }
+import ./fraction { Fraction }
+import ./grid { Grid }
+import ./odds { Odds }
+import ./search { Account, Search }
+
+// A mistake in what was entered. It has no line if the file as a whole is at fault.
+pub data Mistake { line: Int?, message: Text }
+
+pub Mistake is Shown {
+  fn text(self) -> Text {
+    if @line is some(line) { "line {line}: {@message}" } else { @message }
+  }
+}
+
+// A line that isn't blank, with the rows of numbers that follow it.
+data Entry { line: Int, keyword: Text, words: List<Text>, rows: List<Row> = [] }
+data Row { line: Int, words: List<Text> }
+
+const keywords: List<Text> = ["dives", "detection", "account", "closed", "empty"]
+
+fn mistake(line: Int, take message: Text) -> Mistake { Mistake { line, message } }
+
+pub fn parse(text: Str) -> Search {
+  entries = split_entries(text)
+  total_dives = parse_total_dives(only_entry(entries, "dives"))
+  (bay, sight) = parse_detection(only_entry(entries, "detection"))
+  (accounts, weights) = parse_accounts(entries, bay)
+  closed = parse_squares(entries, "closed", bay)
+  empty_dives = parse_squares(entries, "empty", bay)
+  if empty_dives.size > total_dives {
+    message =
+      "the empty dives come to {empty_dives.size}, but the \"dives\" line allows {total_dives}"
+    fail Mistake { line: none, message }
+  }
+
+  Search { bay, sight, accounts, weights, closed, empty_dives, total_dives }
+}
+
+fn split_entries(text: Str) -> List<Entry> {
+  var entries = List<Entry>()
+  for index, content in text.lines() {
+    line = index + 1
+    words = words_of(content)
+    first = words.first() else continue
+    if keywords.has(first) {
+      entries.push(Entry { line, keyword: first, words: words[1..] })
+    } else if first.chars.any(c => unicode.is_letter(c)) and not first[0].is_digit() {
+      fail mistake(line, "\"{first}\" isn't one of {keywords.join(", ")}")
+    } else if edit entries.last() is some(entry) and entry.keyword is "detection" | "account" {
+      entry.rows.push(Row { line, words })
+    } else {
+      fail mistake(line, "a row of numbers belongs under \"detection\" or \"account\"")
+    }
+  }
+
+  entries
+}
+
+// A # begins a comment, except in the name of an account, which may well be "Diver #2".
+fn words_of(line: Str) -> List<Text> {
+  is_account = unicode.words(line).first() == "account"
+  unicode.words(if is_account { line } else { line.cut('#').0 }).map(word => copy word)
+}
+
+fn only_entry(entries: [Entry], keyword: Str) -> Entry {
+  match entries.filter(entry => entry.keyword == keyword) {
+    [] => fail Mistake { line: none, message: "there's no \"{keyword}\" line" }
+    [entry] => entry
+    [_, second, ..] => fail mistake(second.line, "this is a second \"{keyword}\" line")
+  }
+}
+
+fn parse_total_dives(entry: Entry) -> Size {
+  if entry.words is [word] and word.to_int() is some(number) and Size.of(number) is some(total) {
+    return total
+  }
+
+  fail mistake(entry.line, "\"dives\" needs one whole number, as in \"dives 6\"")
+}
+
+// The detection's rows also give the size of the bay.
+fn parse_detection(entry: Entry) -> (Grid, Detection) {
+  if entry.words.size > 0 or entry.rows.is_empty() {
+    fail mistake(entry.line, "\"detection\" needs its rows of chances on the lines below it")
+  }
+
+  bay = Grid { columns: entry.rows[0].words.size, rows: entry.rows.size }
+  chances = parse_rows(entry, bay)
+  if chances.find_where(chance => not chance.is_at_most_one()) is some(square) {
+    line = entry.rows[square / bay.columns].line
+    fail mistake(line, "the chance for {bay.name(square)} is over 1; for a percentage, add %")
+  }
+
+  (bay, Detection(chances))
+}
+
+fn parse_accounts(entries: [Entry], bay: Grid) -> (List<Account>, Odds) {
+  var accounts = List<Account>(), weights = List<Fraction>(), names = Set<Text>()
+  for entry in entries {
+    if entry.keyword != "account" { continue }
+    if entry.words.size < 2 {
+      fail mistake(entry.line, "\"account\" needs a weight and a name, as in \"account 3 The log\"")
+    }
+
+    weights.push(parse_number(entry.line, entry.words[0]))
+    name = entry.words[1..].join(" ")
+    if not names.add(unicode.name_key(name)) {
+      fail mistake(entry.line, "there's already an account named \"{name}\"")
+    }
+
+    spread = Odds.of_weights(parse_rows(entry, bay))
+      else fail mistake(entry.line, "this account gives no square any chance")
+    accounts.push(Account { name, spread })
+  }
+
+  shares = Odds.of_weights(weights)
+    else fail Mistake { line: none, message: "there's no account with a weight above zero" }
+  (accounts, shares)
+}
+
+// Returns a number for each square of the bay.
+fn parse_rows(entry: Entry, bay: Grid) -> List<Fraction> {
+  if entry.rows.size != bay.rows {
+    found = entry.rows.size.with_noun("row", "rows")
+    fail mistake(entry.line, "this has {found}, but the bay has {bay.rows}")
+  }
+
+  var numbers = List<Fraction>()
+  for row in entry.rows {
+    if row.words.size != bay.columns {
+      found = row.words.size.with_noun("number", "numbers")
+      fail mistake(row.line, "this row has {found}, but the bay's rows have {bay.columns}")
+    }
+
+    for word in row.words {
+      numbers.push(parse_number(row.line, if word == "." { "0" } else { word }))
+    }
+  }
+
+  numbers
+}
+
+fn parse_number(line: Int, word: Str) -> Fraction {
+  Fraction.parse(word)
+    else fail mistake(line, "\"{word}\" isn't a number such as 3, 3/4, 0.75 or 75%")
+}
+
+// Returns the squares that are named on all the lines with this keyword.
+fn parse_squares(entries: [Entry], keyword: Str, bay: Grid) -> List<Size> {
+  var squares = List<Size>()
+  for entry in entries {
+    if entry.keyword != keyword { continue }
+    if entry.words.is_empty() {
+      fail mistake(entry.line, "\"{keyword}\" needs a square, as in \"{keyword} A1\"")
+    }
+
+    for name in entry.words { squares.push(parse_square(entry.line, name, bay)) }
+  }
+
+  squares
+}
+
+fn parse_square(line: Int?, name: Str, bay: Grid) -> Size {
+  if bay.find(name) is some(square) { return square }
+
+  // The Greek capitals Α and Β look just like the Latin ones.
+  hint = if name.is_ascii() { "" } else { ", in Latin letters" }
+  last = bay.name(bay.square_count() - 1)
+  fail Mistake { line, message: "\"{name}\" isn't a square from A1 to {last}{hint}" }
+}

@@ -1,0 +1,96 @@
+import ./samples { odds_text }
+
+const valid = """
+  dives 3  # by the permit
+  detection
+    1/2 100%
+    .   0.25
+
+  account 3 Ο σφουγγαράς #2
+    1 .
+    # a comment between rows
+    2 1
+  account 1 The log
+    . 1
+    . .
+  closed b1
+  empty A1 A2
+  empty A1
+  """
+
+// Returns the complaint about the valid file, once a part of it has been replaced.
+fn complaint(part: Str, replacement: Str) -> Text {
+  _ = parse(valid.replace(part, replacement)) catch e { return "{e}" }
+  "none"
+}
+
+test "every part of a file is read" {
+  read =
+    parse(each(valid, "\u{feff}" + valid.replace("\n", "\r\n"), valid.replace(" ", "\u{a0}\t")))
+  expect read.bay == Grid { columns: 2, rows: 2 }
+  expect "{read.sight.misses} over {read.sight.scale}" == "[50, 0, 100, 75] over 100"
+  expect read.accounts.map(account => account.name) == ["Ο σφουγγαράς #2", "The log"]
+  expect read.accounts.map(account => odds_text(account.spread)) == ["1/4 0 1/2 1/4", "0 1 0 0"]
+  expect odds_text(read.weights) == "3/4 1/4"
+  expect (read.closed, read.empty_dives, read.total_dives) == ([1], [0, 2, 0], 3)
+}
+
+test "entries may come in any order" {
+  expect parse("empty A1\naccount 1 a\n1\ndetection\n0\ndives 1").empty_dives == [0]
+}
+
+test "a line that's out of place is refused" {
+  expect complaint("closed", "close")
+    == `line 13: "close" isn't one of dives, detection, account, closed, empty`
+  expect complaint("closed b1", "closed b1\n1 2")
+    == `line 14: a row of numbers belongs under "detection" or "account"`
+  expect complaint("closed b1", "dives 4") == `line 13: this is a second "dives" line`
+  expect complaint("closed b1", "detection") == `line 13: this is a second "detection" line`
+  expect complaint(valid, "") == `there's no "dives" line`
+  expect complaint(valid, "dives 1") == `there's no "detection" line`
+}
+
+test "a wrong number of dives is refused" {
+  expect complaint(
+    "dives 3",
+    each("dives", "dives -1", "dives 1.5", "dives 3 4", "dives " + "9".repeat(18)),
+  ) == `line 1: "dives" needs one whole number, as in "dives 6"`
+  expect complaint("dives 3", "dives 2")
+    == `the empty dives come to 3, but the "dives" line allows 2`
+}
+
+test "a wrong chance of detection is refused" {
+  expect complaint("0.25", each("25", "101%", "5/4"))
+    == "line 4: the chance for B2 is over 1; for a percentage, add %"
+  expect complaint("0.25", "0,25") == `line 4: "0,25" isn't a number such as 3, 3/4, 0.75 or 75%`
+  expect complaint("1/2", "-1/2") == `line 3: "-1/2" isn't a number such as 3, 3/4, 0.75 or 75%`
+  expect complaint("0.25", "") == "line 4: this row has 1 number, but the bay's rows have 2"
+  expect complaint("detection", each("detection 1/2", "detection\nclosed A1\naccount 1 a"))
+    == `line 2: "detection" needs its rows of chances on the lines below it`
+}
+
+test "a wrong account is refused" {
+  expect complaint("1 The log", "1")
+    == `line 10: "account" needs a weight and a name, as in "account 3 The log"`
+  expect complaint("1 The log", "The log")
+    == `line 10: "The" isn't a number such as 3, 3/4, 0.75 or 75%`
+  expect complaint("The log", "ο Σφουγγαράς #2")
+    == `line 10: there's already an account named "ο Σφουγγαράς #2"`
+  expect complaint(". 1", ". 0") == "line 10: this account gives no square any chance"
+  expect complaint(". 1", "") == "line 10: this has 1 row, but the bay has 2"
+  expect complaint(valid, "dives 1\ndetection\n1\n" + each("", "account 0 a\n1"))
+    == "there's no account with a weight above zero"
+}
+
+test "a wrong square is refused" {
+  expect complaint("b1", "C1") == `line 13: "C1" isn't a square from A1 to B2`
+  expect complaint("A2", "Β2") == `line 14: "Β2" isn't a square from A1 to B2, in Latin letters`
+  expect complaint("b1", "") == `line 13: "closed" needs a square, as in "closed A1"`
+}
+
+test "a damaged file is read or refused, and never panics" (position: u16, new_char: Char?) {
+  var chars = valid.char_list()
+  at = Int(position) % chars.size
+  if new_char is some(replacement) { chars[at] = replacement } else { chars.truncate(at) }
+  _ = parse(chars.map(c => "{c}").join("")).outlook() catch _ { return }
+}
