@@ -1,0 +1,99 @@
+// Writes the maps, the standing of the accounts and the plan as text.
+import unicode
+import ./fraction { Fraction }
+import ./grid { Grid }
+import ./search { Outlook, Search }
+
+pub fn write(entered: Search, outlook: Outlook) -> Text {
+  [
+    dives_so_far(entered, outlook),
+    rounded_map(entered.bay, outlook),
+    exact_map(entered.bay, outlook),
+    standings(entered, outlook),
+    allocation(entered.bay, outlook),
+  ].join("\n")
+}
+
+// This lists squares in reading order, so that the order of the dives leaves no trace in a report.
+fn dives_so_far(entered: Search, outlook: Outlook) -> Text {
+  var dived = List<Text>()
+  for square, count in outlook.empty {
+    name = entered.bay.name(square)
+    if count > 0 {
+      dived.push(if count == 1 { name } else { "{name} ({count} times)" })
+    }
+  }
+
+  places = if dived.is_empty() { "none yet" } else { dived.join(", ") }
+  "Empty dives: {places}\nDives left: {outlook.prospects.dives_left} of {entered.total_dives}\n"
+}
+
+fn rounded_map(bay: Grid, outlook: Outlook) -> Text {
+  cells = draw_map(bay, square => {
+    percent = outlook.belief.squares.chance(square).percent_text()
+    mark = if outlook.plan[square] > 0 { "*" } else { "" }
+    if outlook.prospects.closed[square] { "[{percent}]" } else { "{mark}{percent}" }
+  })
+
+  "Where the wreck lies (* dive here, [ ] closed)\n{cells}"
+}
+
+fn exact_map(bay: Grid, outlook: Outlook) -> Text {
+  cells = draw_map(bay, square => outlook.belief.squares.chance(square).exact_text())
+  "The same odds as exact fractions\n{cells}"
+}
+
+fn draw_map(bay: Grid, cell: fn(Size) -> Text) -> Text {
+  var lines: List<List<Text>> = [[""] + List.filled_by(bay.columns, at => grid.column_name(at))]
+  for row in 0..bay.rows {
+    lines.push(["{row + 1}"] + List.filled_by(bay.columns, at => cell(row * bay.columns + at)))
+  }
+
+  unicode.format_table(lines, List.filled(bay.columns + 1, unicode.Align.right))
+}
+
+// The likeliest account comes first, and those that tie keep the order of the file.
+fn standings(entered: Search, outlook: Outlook) -> Text {
+  now = outlook.belief.accounts
+  var ranking = List.filled_by(entered.accounts.size, account => account)
+  ranking.sort_with((a, b) => now.parts[a].compare(now.parts[b]) > 0)
+
+  var lines: List<List<Text>> = [["Account", "At first", "Now", "Exactly"]]
+  for account in ranking {
+    lines.push([
+      entered.accounts[account].name,
+      entered.weights.chance(account).percent_text(),
+      now.chance(account).percent_text(),
+      now.chance(account).exact_text(),
+    ])
+  }
+
+  unicode.format_table(lines, [:left, :right, :right, :left])
+}
+
+fn allocation(bay: Grid, outlook: Outlook) -> Text {
+  prospects = outlook.prospects
+  if prospects.dives_left == 0 { return "No dives are left.\n" }
+  next = prospects.next_square() else return "No dive in an open square could find the wreck.\n"
+
+  var lines: List<List<Text>> = [["Plan", "Dives", "Success", "Exactly"]]
+  for square, dives in outlook.plan {
+    if dives > 0 {
+      lines.push(plan_line(bay.name(square), dives, prospects.chance_in(square, dives)))
+    }
+  }
+
+  used = outlook.plan.sum()
+  lines.push(plan_line("In all", used, prospects.chance_of(outlook.plan)))
+  var text = unicode.format_table(lines, [:left, :right, :right, :left])
+  if used < prospects.dives_left {
+    spare = (prospects.dives_left - used).with_noun("dive is", "dives are")
+    text.add("{spare} spare, since no further dive could find the wreck.\n")
+  }
+
+  "{text}\nDive next at {bay.name(next)}.\n"
+}
+
+fn plan_line(take label: Text, dives: Int, chance: Fraction) -> List<Text> {
+  [label, "{dives}", chance.percent_text(), chance.exact_text()]
+}
