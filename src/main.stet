@@ -3,37 +3,33 @@ import cli
 import io
 import system
 import ./report
-import ./search
-import ./search_file
+import ./search { Contradiction }
+import ./search_file { Mistake }
 
 // Keeps exact odds for a wreck's location, and allocates the remaining dives.
 data Options { command: Command }
 
 type Command =
-  | show(file: cli.File)  // print the map, the standing of each account and the plan
+  | show(file: cli.File)                     // print the map, the accounts' standing and the plan
+  | empty(file: cli.File, squares: Squares)  // save an empty dive in each square, and then show
+
+type Squares = List<Text> where it.size > 0
 
 Options is cli.Cli { command as "COMMAND" }
 
 const contradiction =
   "the empty dives rule out every square, so an account or a certain detection must be wrong"
 
-fn show(file: cli.File) -> Text {
-  entered = search_file.parse(io.read_text(file.path()))
-  report.write(entered, entered.outlook())
-}
+fn show(file: cli.File) -> u8 {
+  claim never uses files except [files.read]
 
-// Prints the message on standard error, with any control characters escaped, and returns the code.
-fn complain(exit_code: u8, message: Str) -> u8 {
-  io.report(exit_code, "dive: {system.unquoted_line(message)}")
-}
-
-fn main() -> u8 {
-  options = cli.read<Options>("dive") catch e { return cli.report(e) }
-  :show(file) = options.command
-  text = show(file) catch e {
+  text = {
+    entered = search_file.parse(io.read_text(file.path()))
+    report.write(entered, entered.outlook())
+  } catch e {
     return match e {
-      search_file.Mistake(mistake) => complain(1, "{file.text()}: {mistake}")
-      search.Contradiction(_) => complain(1, "{file.text()}: {contradiction}")
+      Mistake(mistake) => complain(1, "{file.text()}: {mistake}")
+      Contradiction(_) => complain(1, "{file.text()}: {contradiction}")
       io.Error(error) => complain(2, "{error.unquoted()}")
     }
   }
@@ -43,4 +39,61 @@ fn main() -> u8 {
   }
 
   0
+}
+
+// A search file with more dives in it, and what to print once it's saved.
+data Update { contents: Text, report: Text, warnings: List<Text> }
+
+fn add_dives(contents: Str, names: [Text]) -> Update {
+  before = search_file.parse(contents)
+  squares = names.map(name => search_file.parse_square(none, name, before.bay))
+  longer = search_file.with_empty_dives(contents, before.bay, squares)
+
+  // The report comes from the new text, so a file that `show` would refuse is never saved.
+  after = search_file.parse(longer)
+  warnings = squares
+    .filter(square => after.closed.has(square))
+    .map(square => "{after.bay.name(square)} is closed, but its dive was saved")
+  Update { contents: longer, report: report.write(after, after.outlook()), warnings }
+}
+
+// Entering a dive twice would skew the odds, so each failure says whether the dives were saved.
+fn enter_empty_dives(file: cli.File, names: [Text]) -> u8 {
+  path = file.path()
+  var update: Update? = none
+  io.update(path, saved => {
+    bytes = saved else fail io.error(path, :missing)
+    next = add_dives(bytes.utf8() else fail io.error(path, :not_utf8), names)
+    update = next
+    next.contents.into_bytes()
+  }) catch e {
+    return match e {
+      Mistake(mistake) => complain(1, "{file.text()}: {mistake}; nothing was saved")
+      Contradiction(_) => complain(1, "{file.text()}: {contradiction}; nothing was saved")
+      io.Error(error) if update is none => complain(2, "{error.unquoted()}; nothing was saved")
+      io.Error(error) =>
+        complain(2, "{error.unquoted()}; see if the file has these dives before you retry")
+    }
+  }
+
+  done = update else panic("an update that succeeds has called its closure")
+  for warning in done.warnings { io.print_error("dive: {warning}") }
+  io.write_stdout(done.report) catch e {
+    return complain(3, "the dives were saved, but the report is incomplete: {e.unquoted()}")
+  }
+
+  0
+}
+
+// Prints the message on standard error, with any control characters escaped, and returns the code.
+fn complain(exit_code: u8, message: Str) -> u8 {
+  io.report(exit_code, "dive: {system.unquoted_line(message)}")
+}
+
+fn main() -> u8 {
+  options = cli.read<Options>("dive") catch e { return cli.report(e) }
+  match options.command {
+    :show(file) => show(file)
+    :empty(file, squares) => enter_empty_dives(file, squares)
+  }
 }

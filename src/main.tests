@@ -1,5 +1,8 @@
 // These tests run the real main on a simulated machine.
-import server/scenarios { CommandResult, run_command, write_file }
+import server/scenarios {
+  CommandResult, check_all_or_nothing, check_concurrent, read_file, run_command, start_command,
+  write_file,
+}
 
 const bay = "dives 3\ndetection\n1 1/2 1\naccount 1 The log\n1 2 .\n"
 
@@ -32,7 +35,81 @@ test "show says what's wrong with a file" with scenarios {
 
 test "a wrong command line is refused, and help is given" with scenarios {
   with_bay(() => {
-    expect run_command(each("", "show", "swim bay", "show bay A1")).exit_code == 2
+    expect run_command(each("", "show", "swim bay", "show bay A1", "empty bay")).exit_code == 2
     expect run_command("--help").stdout.contains("usage")
   })
+}
+
+test "empty saves the dives, and prints what show then would" with scenarios {
+  with_bay(() => {
+    printed = run_command("empty bay b1 B1")
+    expect read_file("bay") == "{bay}empty B1 B1\n"
+    expect printed == run_command("show bay")
+    expect printed.stdout.contains("1  2/3  1/3  0\n")
+  })
+}
+
+test "a dive in a closed square counts, with a warning" with scenarios {
+  with_bay(() => {
+    write_file("bay", "{bay}closed B1\n")
+    printed = run_command("empty bay B1")
+    expect printed == CommandResult {
+      stdout: run_command("show bay").stdout,
+      stderr: "dive: B1 is closed, but its dive was saved\n",
+    }
+
+    expect read_file("bay") == "{bay}closed B1\nempty B1\n"
+  })
+}
+
+test "if one dive is refused, none is saved" with scenarios {
+  with_bay(() => {
+    expect run_command("empty bay A1 D1")
+      == refusal(1, `bay: "D1" isn't a square from A1 to C1; nothing was saved`)
+    expect run_command("empty bay B1 B1 B1 B1") == refusal(
+      1,
+      `bay: the empty dives come to 4, but the "dives" line allows 3; nothing was saved`,
+    )
+    expect read_file("bay") == bay
+
+    certain = bay.replace("1/2", "1")
+    write_file("bay", certain)
+    expect run_command("empty bay A1 B1") == refusal(1, "bay: {contradiction}; nothing was saved")
+    expect read_file("bay") == certain
+  })
+}
+
+test "empty leaves a file alone if it's missing or isn't text" with scenarios {
+  with_bay(() => {
+    expect run_command("empty other A1")
+      == refusal(2, "other: no such file or folder; nothing was saved")
+    expect read_file("other") is none
+    write_file("other", [0xff])
+    expect run_command("empty other A1")
+      == refusal(2, "other: it isn't UTF-8 text; nothing was saved")
+  })
+}
+
+test "if the report is lost, the message says that the dives weren't" with scenarios {
+  with_bay(() => {
+    process = start_command("empty bay A1")
+    process.close_output()
+    expect process.wait_for_exit(1m) == 3
+    expect read_file("bay") == "{bay}empty A1\n"
+  })
+}
+
+table Concurrent | arguments: Str {
+  show           | "show bay"
+  one_dive       | "empty bay A1"
+  two_dives      | "empty bay B1 C1"
+}
+
+test "two commands at once act as if one ran after the other" with scenarios {
+  (first, second) = (each(Concurrent.all), each(Concurrent.all))
+  with_bay(() => check_concurrent(first.arguments, second.arguments))
+}
+
+test "whatever fails, all of the dives are saved or none" with scenarios {
+  with_bay(() => check_all_or_nothing("empty bay A1 B1", reads: ["show bay"]))
 }

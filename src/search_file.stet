@@ -39,6 +39,17 @@ pub fn parse(text: Str) -> Search {
   Search { bay, sight, accounts, weights, closed, empty_dives, total_dives }
 }
 
+// Returns the file with one more line, for an empty dive in each of these squares.
+pub fn with_empty_dives(text: Str, bay: Grid, squares: [Size]) -> Text {
+  claim result.starts_with(text)
+
+  newline = if text.contains("\r\n") { "\r\n" } else { "\n" }
+  var longer = copy text
+  if not text.ends_with("\n") { longer.add(newline) }
+  longer.add("empty {squares.map(square => bay.name(square)).join(" ")}{newline}")
+  longer
+}
+
 fn split_entries(text: Str) -> List<Entry> {
   var entries = List<Entry>()
   for index, content in text.lines() {
@@ -163,7 +174,7 @@ fn parse_squares(entries: [Entry], keyword: Str, bay: Grid) -> List<Size> {
   squares
 }
 
-fn parse_square(line: Int?, name: Str, bay: Grid) -> Size {
+pub fn parse_square(line: Int?, name: Str, bay: Grid) -> Size {
   if bay.find(name) is some(square) { return square }
 
   // The Greek capitals Α and Β look just like the Latin ones.

@@ -94,3 +94,9 @@ test "a damaged file is read or refused, and never panics" (position: u16, new_c
   if new_char is some(replacement) { chars[at] = replacement } else { chars.truncate(at) }
   _ = parse(chars.map(c => "{c}").join("")).outlook() catch _ { return }
 }
+
+test "empty dives are added on a line of their own, which ends as the others do" {
+  bay = Grid { columns: 2, rows: 2 }
+  expect with_empty_dives(each("a\n# b", "a\n# b\n"), bay, [3, 0]) == "a\n# b\nempty B2 A1\n"
+  expect with_empty_dives("a\r\nb", bay, [1]) == "a\r\nb\r\nempty B1\r\n"
+}
