@@ -15,3 +15,13 @@
 5. A closed square keeps its probability, and is never assigned a dive.
 6. The plan uses no more dives than are left, and no other allocation of them is likelier to find the wreck.
 7. A dive that's entered is saved whole or not at all, and never costs us what was already in the file.
+
+## Other rules that a user would notice
+- More empty dives than the `dives` line allows are refused, until that line is raised.
+- If one of the dives in an `empty` command is refused, none of them is saved.
+- Where squares are equally good for a dive, the first in reading order gets it.
+- "Dive next" names the open square where a single dive is likeliest to succeed.
+- Accounts are listed likeliest first, and those that tie keep the order of the file.
+- An account may have a weight of zero, as long as one doesn't. Each has to give some square a chance.
+- Two accounts can't have the same name, even in different case.
+- Percentages are rounded to a tenth, with halves going up. One that would round to 0 or 100 is shown as `<0.1%` or `>99.9%`.
