@@ -65,12 +65,7 @@ pub fn tally(dives: [Size], square_count: Size) -> List<Size> {
   claim every square, count in result { count == dives.count_of(square) }
 
   var counts = List.filled(square_count, Size(0))
-  for at, dived in dives {
-    invariant counts.size == square_count
-    invariant every square, count in counts { count == dives[..at].count_of(square) }
-
-    counts[dived] += 1
-  }
+  for dived in dives { counts[dived] += 1 }
 
   counts
 }

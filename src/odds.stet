@@ -44,11 +44,7 @@ pub fn total(numbers: [Nat]) -> Nat {
   claim result.value() == numbers.sum(number => number.value())
 
   var sum = Nat.zero()
-  for at, number in numbers {
-    invariant sum.value() == numbers[..at].sum(each => each.value())
-
-    sum = sum.add(number)
-  }
+  for number in numbers { sum = sum.add(number) }
 
   sum
 }

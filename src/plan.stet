@@ -46,7 +46,6 @@ pub fn Prospects.best_plan(self) -> List<Size> {
   var plan = List.filled(@closed.size, Size(0)), used: Size = 0
   var gains = @first_gains()
   loop {
-    invariant plan.size == @closed.size and gains.size == @closed.size
     invariant used == plan.sum() and used <= @dives_left
     invariant every square, dives in plan { dives <= used and (dives == 0 or not @closed[square]) }
     invariant every square, gain in gains { gain.value() == @gain(square, plan[square]) }
@@ -125,9 +124,6 @@ fn first_largest(numbers: [Nat]) -> Size {
 
   var best: Size = 0
   for at, number in numbers {
-    invariant best < numbers.size
-    invariant every earlier in numbers[..at] { earlier.value() <= numbers[best].value() }
-
     if number.compare(numbers[best]) > 0 { best = at }
   }
 

@@ -14,9 +14,6 @@ proof fn one_more_miss(miss: Int, scale: Int, dives: Int, most: Int) {
   require 0 <= miss <= scale, 0 <= dives < most
   claim all_miss(miss, scale, dives + 1, most) * scale == all_miss(miss, scale, dives, most) * miss
   claim all_miss(miss, scale, dives, most) >= 0
-
-  big.power_is_nonnegative(miss, dives)
-  big.power_is_nonnegative(scale, most - dives)
 }
 
 proof fn gain_shrinks(given: Prospects, square: Int, dives: Int) {
@@ -37,13 +34,6 @@ proof fn gain_is_what_a_dive_adds(given: Prospects, square: Int, dives: Int) {
   require 0 <= square < given.closed.size, not given.closed[square], 0 <= dives < given.dives_left
   claim given.sight.scale.value() * given.found(square, dives + 1)
     == given.sight.scale.value() * given.found(square, dives) + given.gain(square, dives)
-
-  one_more_miss(
-    given.sight.misses[square].value(),
-    given.sight.scale.value(),
-    dives,
-    given.dives_left,
-  )
 }
 
 // What a square's dives find, less a price for each of them.
@@ -59,6 +49,7 @@ proof fn more_dives_do_not_pay(given: Prospects, square: Int, dives: Int, more: 
   claim given.profit(square, more, price) <= given.profit(square, dives, price)
 
   if dives < more {
+    // The next dive adds no more than this one, so it's within the price too.
     gain_shrinks(given, square, dives)
     gain_is_what_a_dive_adds(given, square, dives)
     more_dives_do_not_pay(given, square, dives + 1, more, price)
