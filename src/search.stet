@@ -16,7 +16,11 @@ pub data Search {
   closed: List<Size>,       // squares that mustn't be dived
   empty_dives: List<Size>,  // the square of each dive that found nothing
   total_dives: Size,        // those that have been made, and those that are left
-} where weights.parts.size == accounts.size and empty_dives.size <= total_dives
+}
+  where weights.parts.size == accounts.size
+    and empty_dives.size <= total_dives
+    and sight.misses.size == bay.square_count()
+    and accounts.all(account => account.spread.parts.size == sight.misses.size)
 
 // Where the search stands, and what to do next. `empty` and `plan` count each square's dives.
 pub data Outlook { empty: List<Size>, belief: Belief, prospects: Prospects, plan: List<Size> }
@@ -66,6 +70,28 @@ pub fn Search.outlook(self) -> Outlook {
   Outlook { empty, belief: updated, plan: prospects.best_plan(), prospects }
 }
 
+// Some account that has weight gives this square a chance.
+pub spec fn Search.is_suspected(self, square: Int) -> Bool {
+  0 <= square < @sight.misses.size and any number, account in @accounts {
+    @weights.parts[number].value() > 0 and account.spread.parts[square].value() > 0
+  }
+}
+
+// What was believed before any dive, from the weights and the accounts as they were entered.
 pub fn Search.prior(self) -> Prior {
+  claim result.rows.size == @accounts.size and result.square_count == @bay.columns * @bay.rows
+
+  // Each cell is its account's share of the weight, times the chance that it gives the square.
+  claim every number, account in @accounts {
+    every square, part in account.spread.parts {
+      result.rows[number][square].value() * (@weights.whole.value() * account.spread.whole.value())
+        == @weights.parts[number].value() * part.value() * result.scale.value()
+    }
+  }
+
+  claim every square in 0..result.square_count {
+    (result.of_square(square) > 0) == @is_suspected(square)
+  }
+
   Prior(@weights, @accounts.map(account => account.spread), @bay.square_count())
 }

@@ -36,3 +36,18 @@ test "dives that leave the wreck nowhere are a contradiction" {
     sight: detection_of("1 1"),
   }.outlook() fails Contradiction {}
 }
+
+test "the accounts are mixed by their weights, and one that has none adds nothing" {
+  outlook = Search {
+    ..sample([], []),
+    accounts: [
+      Account { name: "Diver", spread: odds_of("1 2") },
+      Account { name: "Rumor", spread: odds_of("0 1") },
+      Account { name: "Log", spread: odds_of("100 0") },
+    ],
+    weights: odds_of("3 0 1"),
+  }.outlook()
+
+  expect odds_text(outlook.belief.squares) == "1/2 1/2"
+  expect odds_text(outlook.belief.accounts) == "3/4 0 1/4"
+}
