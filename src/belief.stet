@@ -104,8 +104,20 @@ pub fn after_dives(prior: Prior, sight: Detection, empty: [Size]) -> Belief? {
   squares = try Odds.of_parts(
     List.filled_by(empty.size, square => prior.square_total(square).mul(likelihoods[square]))
   )
-  accounts = Odds.of_parts(prior.rows.map(row => weighted_total(row, likelihoods)))
-    else panic("a square that has a chance got it from some account")
+  totals = prior.rows.map(row => weighted_total(row, likelihoods))
+  prove any square in 0..empty.size {
+    prior.of_square(square) > 0 and likelihoods[square].value() > 0
+  }
+
+  prove every square in 0..empty.size {
+    if prior.of_square(square) > 0 and likelihoods[square].value() > 0 {
+      any total in totals { total.value() > 0 }
+    }
+  } by {
+    prove any row in prior.rows { row[square].value() > 0 }
+  }
+
+  accounts = Odds.of_parts(totals) else panic("a square that has a chance got it from some account")
   Belief { squares, accounts }
 }
 
@@ -124,6 +136,8 @@ fn weighted_total(numbers: [Nat], weights: [Nat]) -> Nat {
   require numbers.size == weights.size
   claim result.value()
     == range_list(0, numbers.size).sum(at => numbers[at].value() * weights[at].value())
+  claim (result.value() == 0)
+    == every at, number in numbers { number.value() == 0 or weights[at].value() == 0 }
 
   odds.total(List.filled_by(numbers.size, at => numbers[at].mul(weights[at])))
 }

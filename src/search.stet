@@ -1,6 +1,7 @@
 // All that the expedition has entered, and what follows from it.
 import ./belief { Belief, Prior }
 import ./detection { Detection }
+import ./fraction
 import ./grid { Grid }
 import ./odds { Odds }
 import ./plan { Prospects }
@@ -21,6 +22,8 @@ pub data Search {
     and empty_dives.size <= total_dives
     and sight.misses.size == bay.square_count()
     and accounts.all(account => account.spread.parts.size == sight.misses.size)
+    and closed.all(square => square < sight.misses.size)
+    and empty_dives.all(square => square < sight.misses.size)
 
 // Where the search stands, and what to do next. `empty` and `plan` count each square's dives.
 pub data Outlook { empty: List<Size>, belief: Belief, prospects: Prospects, plan: List<Size> }
@@ -29,6 +32,21 @@ pub data Outlook { empty: List<Size>, belief: Belief, prospects: Prospects, plan
 pub data Contradiction {}
 
 pub fn Search.outlook(self) -> Outlook {
+  // A search is refused if its dives leave no square a chance, and never otherwise.
+  claim fails == every square in 0..@bay.columns * @bay.rows { @is_ruled_out(square) }
+
+  // Nor is it refused by a panic. The exceptions are for the library of big numbers, whose `gcd`
+  // isn't proved to give a divisor, and which recurses to multiply and divide.
+  claim never panics except [fraction.divide_exactly, "deep recursion"]
+
+  // No other square loses its chance, whether it's closed or not.
+  claim if succeeds {
+    result.belief.squares.parts.size == @bay.columns * @bay.rows
+      and every square, part in result.belief.squares.parts {
+        (part.value() == 0) == @is_ruled_out(square)
+      }
+  }
+
   claim if succeeds {
     every square, dives in result.plan { dives == 0 or not @closed.has(square) }
   }
@@ -75,6 +93,12 @@ pub spec fn Search.is_suspected(self, square: Int) -> Bool {
   0 <= square < @sight.misses.size and any number, account in @accounts {
     @weights.parts[number].value() > 0 and account.spread.parts[square].value() > 0
   }
+}
+
+// Nobody puts the wreck here, or a dive here would have been certain to see it.
+pub spec fn Search.is_ruled_out(self, square: Int) -> Bool {
+  not @is_suspected(square)
+    or (@sight.is_certain(square) and any dived in @empty_dives { dived == square })
 }
 
 // What was believed before any dive, from the weights and the accounts as they were entered.

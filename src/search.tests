@@ -51,3 +51,19 @@ test "the accounts are mixed by their weights, and one that has none adds nothin
   expect odds_text(outlook.belief.squares) == "1/2 1/2"
   expect odds_text(outlook.belief.accounts) == "3/4 0 1/4"
 }
+
+test "a search goes on while any square has a chance, however the others lost theirs" {
+  certain = Search { ..sample([each(0, 1)], [0, 0, 0]), sight: detection_of("1 1") }
+  expect odds_text(certain.outlook().belief.squares) == "0 1"
+}
+
+test "an account that has no weight doesn't save a search from contradiction" {
+  expect Search {
+    ..sample([], [0]),
+    accounts: [
+      Account { name: "Diver", spread: odds_of("1 0") },
+      Account { name: "Rumor", spread: odds_of("0 1") },
+    ],
+    weights: odds_of("1 0"),
+  }.outlook() fails Contradiction {}
+}
