@@ -34,6 +34,21 @@ pub spec fn Prospects.allows(self, plan: [Size]) -> Bool {
     and every square, dives in plan { dives <= @dives_left and (dives == 0 or not @closed[square]) }
 }
 
+// What a square's first, second or later dive adds to the chance of finding the wreck.
+pub spec fn Prospects.added_by(self, square: Int, dive: Int) -> Int {
+  @found(square, dive) - @found(square, dive - 1)
+}
+
+// After this many dives here, one more may be made and could find the wreck: the wreck may be here,
+// it can be seen, and an earlier dive wouldn't have been certain to see it.
+pub spec fn Prospects.has_hope(self, square: Int, dives: Int) -> Bool {
+  0 <= square < @closed.size
+    and not @closed[square]
+    and @squares.parts[square].value() > 0
+    and @sight.misses[square].value() < @sight.scale.value()
+    and (dives == 0 or not @sight.is_certain(square))
+}
+
 // Gives each dive in turn to the square where it adds most, or the first of several that tie. That
 // is the best plan, because a square's next dive never adds more than its last one did. Dives that
 // would add nothing are left out.
@@ -41,6 +56,18 @@ pub fn Prospects.best_plan(self) -> List<Size> {
   claim @allows(result)
   claim every rival: List<Size> {
     if @allows(rival) { @success(rival) <= @success(result) }
+  }
+
+  // No dive is assigned in vain, and none is left spare while it could find the wreck.
+  claim every square, dives in result { dives == 0 or @has_hope(square, dives - 1) }
+  claim result.sum() == @dives_left
+    or every square, dives in result { not @has_hope(square, dives) }
+
+  // A tie goes to the first square, so moving a dive to an earlier one always makes the plan worse.
+  claim every square, dives in result {
+    dives == 0 or every earlier in 0..square {
+      @closed[earlier] or @added_by(earlier, result[earlier] + 1) < @added_by(square, dives)
+    }
   }
 
   var plan = List.filled(@closed.size, Size(0)), used: Size = 0
@@ -55,12 +82,33 @@ pub fn Prospects.best_plan(self) -> List<Size> {
       dives == 0 or every gain in gains { gain.value() <= @gain(square, dives - 1) }
     }
 
+    invariant every square, dives in plan { dives == 0 or @gain(square, dives - 1) > 0 }
+    invariant every square, dives in plan {
+      dives == 0 or every earlier in 0..square { gains[earlier].value() < @gain(square, dives - 1) }
+    }
+
     best = first_largest(gains)
     if used == @dives_left or gains[best].is_zero() {
       prove every rival: List<Size> {
         if @allows(rival) { @success(rival) <= @success(plan) }
       } by {
         if @allows(rival) { no_rival_is_better(self, plan, rival, gains[best].value()) }
+      }
+
+      prove every square, dives in plan {
+        (@gain(square, dives) > 0) == @has_hope(square, dives)
+          and (dives == 0 or @has_hope(square, dives - 1))
+      } by {
+        gain_is_hope(self, square, dives)
+        if dives > 0 { gain_is_hope(self, square, dives - 1) }
+      }
+
+      prove every square, dives in plan {
+        dives == 0 or every earlier in 0..square {
+          @closed[earlier] or @added_by(earlier, plan[earlier] + 1) < @added_by(square, dives)
+        }
+      } by {
+        if dives > 0 { earlier_squares_add_less(self, plan, square) }
       }
 
       return plan
@@ -121,6 +169,7 @@ fn first_largest(numbers: [Nat]) -> Size {
   require numbers.size > 0
   claim result < numbers.size
   claim every number in numbers { number.value() <= numbers[result].value() }
+  claim every at in 0..result { numbers[at].value() < numbers[result].value() }
 
   var best: Size = 0
   for at, number in numbers {

@@ -21,6 +21,10 @@ test "a good square gets several dives before a poor one gets any" {
 
 test "a tie goes to the first square" {
   expect prospects("1 1 1", "1/2 1/2 1/2", 4).best_plan() == [2, 1, 1]
+
+  // One square's second dive is as good as the other's first.
+  expect prospects("2 1", "1/2 1/2", 2).best_plan() == [2, 0]
+  expect prospects("1 2", "1/2 1/2", 2).best_plan() == [1, 1]
 }
 
 test "a closed square gets no dive, however good it is" {
@@ -31,6 +35,10 @@ test "a closed square gets no dive, however good it is" {
 test "no dive is assigned where it couldn't find anything" {
   expect prospects("1 1 0", "1 0 1/2", 5).best_plan() == [1, 0, 0]
   expect prospects("1 1", "1/2 1/2", 0).best_plan() == [0, 0]
+}
+
+test "no dive is left spare while it has any chance, however small" {
+  expect prospects("1 1", "1 0.999", 50).best_plan() == [1, 49]
 }
 
 test "a plan's chance is the sum of its squares' chances" {

@@ -62,6 +62,10 @@ pub fn Search.outlook(self) -> Outlook {
   }
 
   claim if succeeds {
+    result.prospects.allows(result.plan) and result.plan == result.prospects.best_plan()
+  }
+
+  claim if succeeds {
     every rival: List<Size> {
       if result.prospects.allows(rival) {
         result.prospects.success(rival) <= result.prospects.success(result.plan)

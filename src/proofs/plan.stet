@@ -36,6 +36,29 @@ proof fn gain_is_what_a_dive_adds(given: Prospects, square: Int, dives: Int) {
     == given.sight.scale.value() * given.found(square, dives) + given.gain(square, dives)
 }
 
+proof fn gain_is_hope(given: Prospects, square: Int, dives: Int) {
+  require 0 <= square < given.closed.size, 0 <= dives <= given.dives_left
+  claim (given.gain(square, dives) > 0) == given.has_hope(square, dives)
+}
+
+proof fn earlier_squares_add_less(given: Prospects, plan: [Size], square: Int) {
+  require given.allows(plan), 0 <= square < plan.size, plan[square] > 0
+  require every earlier in 0..square {
+    given.gain(earlier, plan[earlier]) < given.gain(square, plan[square] - 1)
+  }
+
+  claim every earlier in 0..square {
+    given.closed[earlier]
+      or given.added_by(earlier, plan[earlier] + 1) < given.added_by(square, plan[square])
+  } by {
+    if not given.closed[earlier] {
+      prove plan[earlier] + plan[square] <= plan.sum()
+      gain_is_what_a_dive_adds(given, earlier, plan[earlier])
+      gain_is_what_a_dive_adds(given, square, plan[square] - 1)
+    }
+  }
+}
+
 // What a square's dives find, less a price for each of them.
 spec fn Prospects.profit(self, square: Int, dives: Int, price: Int) -> Int {
   @sight.scale.value() * @found(square, dives) - price * dives
