@@ -49,6 +49,21 @@ pub spec fn Prospects.has_hope(self, square: Int, dives: Int) -> Bool {
     and (dives == 0 or not @sight.is_certain(square))
 }
 
+// The chance that the wreck is in this square and one dive sees it, times a scale that all share.
+pub spec fn Prospects.one_dive(self, square: Int) -> Int {
+  if not 0 <= square < @closed.size { return 0 }
+  @squares.parts[square].value() * (@sight.scale.value() - @sight.misses[square].value())
+}
+
+// A single dive here could find the wreck. No open square is better, and no earlier one is as good.
+pub spec fn Prospects.is_best_dive(self, square: Int) -> Bool {
+  @has_hope(square, 0) and every other, is_closed in @closed {
+    is_closed
+      or @one_dive(other) < @one_dive(square)
+      or (@one_dive(other) == @one_dive(square) and square <= other)
+  }
+}
+
 // Gives each dive in turn to the square where it adds most, or the first of several that tie. That
 // is the best plan, because a square's next dive never adds more than its last one did. Dives that
 // would add nothing are left out.
@@ -70,6 +85,8 @@ pub fn Prospects.best_plan(self) -> List<Size> {
     }
   }
 
+  claim result.sum() == 0 or any square, dives in result { dives > 0 and @is_best_dive(square) }
+
   var plan = List.filled(@closed.size, Size(0)), used: Size = 0
   var gains = @first_gains()
   loop {
@@ -86,6 +103,8 @@ pub fn Prospects.best_plan(self) -> List<Size> {
     invariant every square, dives in plan {
       dives == 0 or every earlier in 0..square { gains[earlier].value() < @gain(square, dives - 1) }
     }
+
+    invariant used == 0 or any square, dives in plan { dives > 0 and @is_best_dive(square) }
 
     best = first_largest(gains)
     if used == @dives_left or gains[best].is_zero() {
@@ -114,6 +133,7 @@ pub fn Prospects.best_plan(self) -> List<Size> {
       return plan
     }
 
+    prove if used == 0 { @is_best_dive(best) } by { largest_first_gain_is_best(self, best) }
     proof gain_shrinks(self, best, plan[best])
     gains[best] = fraction.divide_exactly(gains[best].mul(@sight.misses[best]), @sight.scale)
     plan[best] += 1
@@ -124,7 +144,21 @@ pub fn Prospects.best_plan(self) -> List<Size> {
 // Returns the square where a single dive is likeliest to find the wreck. The best plan begins
 // there.
 pub fn Prospects.next_square(self) -> Size? {
-  Prospects { ..self, dives_left: min(@dives_left, 1) }.best_plan().find(1)
+  claim (result is none)
+    == (@dives_left == 0 or every square in 0..@closed.size { not @has_hope(square, 0) })
+  claim if result is some(next) { @is_best_dive(next) }
+  claim if result is some(next) and @best_plan() returns plan { plan[next] > 0 }
+
+  single = Prospects { ..self, dives_left: min(@dives_left, 1) }
+  plan = single.best_plan()
+  prove every square in 0..@closed.size { single.has_hope(square, 0) == @has_hope(square, 0) }
+  prove every square in 0..@closed.size { single.one_dive(square) == @one_dive(square) }
+  prove every square in 0..@closed.size { single.is_best_dive(square) == @is_best_dive(square) }
+  prove every a in 0..plan.size {
+    every b in 0..a { plan[a] + plan[b] <= plan.sum() }
+  }
+
+  plan.find(1)
 }
 
 // Returns the chance that this many dives in this square find the wreck.

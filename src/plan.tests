@@ -56,3 +56,8 @@ test "the next dive is the best single one, even if another square gets more div
   expect prospects("3 1", "10% 90%", 0).next_square() is none
   expect prospects("3 1", "10% 90%", 4, closed: [0, 1]).next_square() is none
 }
+
+test "the next dive passes over closed squares, and goes to the first of those that tie" {
+  expect prospects("9 1 2 1", "1 1/2 1/2 1", 2, closed: [0]).next_square() == 2
+  expect prospects("0 1 1", "1 0 1", 2, closed: [2]).next_square() is none
+}

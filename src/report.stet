@@ -5,6 +5,11 @@ import ./grid { Grid }
 import ./search { Outlook, Search }
 
 pub fn write(entered: Search, outlook: Outlook) -> Text {
+  // The line that the expedition acts on names the square that was chosen.
+  claim if outlook.prospects.next_square() is some(next) {
+    result.ends_with("\nDive next at {entered.bay.name(next)}.\n")
+  }
+
   [
     dives_so_far(entered, outlook),
     rounded_map(entered.bay, outlook),
@@ -72,6 +77,10 @@ fn standings(entered: Search, outlook: Outlook) -> Text {
 }
 
 fn allocation(bay: Grid, outlook: Outlook) -> Text {
+  claim if outlook.prospects.next_square() is some(next) {
+    result.ends_with("\nDive next at {bay.name(next)}.\n")
+  }
+
   prospects = outlook.prospects
   if prospects.dives_left == 0 { return "No dives are left.\n" }
   next = prospects.next_square() else return "No dive in an open square could find the wreck.\n"

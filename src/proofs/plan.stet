@@ -41,6 +41,19 @@ proof fn gain_is_hope(given: Prospects, square: Int, dives: Int) {
   claim (given.gain(square, dives) > 0) == given.has_hope(square, dives)
 }
 
+proof fn largest_first_gain_is_best(given: Prospects, square: Int) {
+  require 0 <= square < given.closed.size, given.gain(square, 0) > 0
+  require every other in 0..given.closed.size { given.gain(other, 0) <= given.gain(square, 0) }
+  require every earlier in 0..square { given.gain(earlier, 0) < given.gain(square, 0) }
+  claim given.is_best_dive(square)
+
+  gain_is_hope(given, square, 0)
+  certainty = big.power(given.sight.scale.value(), given.dives_left)
+  prove every other, is_closed in given.closed {
+    is_closed or given.gain(other, 0) == given.one_dive(other) * certainty
+  }
+}
+
 proof fn earlier_squares_add_less(given: Prospects, plan: [Size], square: Int) {
   require given.allows(plan), 0 <= square < plan.size, plan[square] > 0
   require every earlier in 0..square {
