@@ -123,3 +123,18 @@ pub fn Search.prior(self) -> Prior {
 
   Prior(@weights, @accounts.map(account => account.spread), @bay.square_count())
 }
+
+// Entering the same dives in another order, or closing other squares, changes none of the odds.
+pub proof fn order_and_closing_are_ignored(first: Search, second: Search) {
+  require is_permutation(first.empty_dives, second.empty_dives)
+  require first.bay == second.bay, first.sight == second.sight
+  require first.accounts == second.accounts, first.weights == second.weights
+  claim if first.outlook() returns one and second.outlook() returns other {
+    one.belief == other.belief
+  }
+
+  // So one is refused just when the other is.
+  claim every square: Size { first.is_ruled_out(square) == second.is_ruled_out(square) }
+
+  belief.order_is_ignored(first.empty_dives, second.empty_dives, first.sight.misses.size)
+}
