@@ -66,17 +66,31 @@ pub fn Fraction.exact_text(self) -> Text {
 // out or to promise the wreck, only an exact 0 or 1 is written as "0%" or "100%".
 pub fn Fraction.percent_text(self) -> Text {
   require @is_at_most_one()
+  claim (result == "0%") == (@top.value() == 0)
+  claim (result == "100%") == (@top.value() == @bottom.value())
 
   if @top.is_zero() { return "0%" }
-  if @top == @bottom { return "100%" }
-  thousandths = @top.mul(Nat.from_u64(1000)).to_integer()
-  tenths = thousandths.div_rounded(@bottom.to_integer(), :half_up)?.to_int()
-    else panic("a chance is at most 1000 thousandths")
+  if @top.compare(@bottom) == 0 { return "100%" }
+  tenths = @tenths_of_percent()
   match tenths {
     0 => "<0.1%"
     1000 => ">99.9%"
     else => "{tenths / 10}.{tenths % 10}%"
   }
+}
+
+fn Fraction.tenths_of_percent(self) -> Int {
+  require @is_at_most_one()
+  claim 0 <= result <= 1000
+
+  // It's within half a tenth, and a half goes up.
+  claim (2 * result - 1) * @bottom.value()
+    <= 2000 * @top.value()
+    < (2 * result + 1) * @bottom.value()
+
+  thousandths = @top.mul(Nat.from_u64(1000)).to_integer()
+  thousandths.div_rounded(@bottom.to_integer(), :half_up)?.to_int()
+    else panic("a chance is at most 1000 thousandths")
 }
 
 // Several fractions that are written over one bottom, so that their tops add and compare as they

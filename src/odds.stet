@@ -40,6 +40,21 @@ pub fn Odds.chance(self, outcome: Size) -> Fraction {
   Fraction(@parts[outcome], @whole)
 }
 
+// Lists each outcome once. The likeliest comes first, and those that tie keep their order.
+pub fn Odds.ranking(self) -> List<Size> {
+  claim result.size == @parts.size and every outcome in result { outcome < @parts.size }
+  claim every place, later in result {
+    every earlier in result[..place] {
+      @parts[earlier].value() > @parts[later].value()
+        or (@parts[earlier].value() == @parts[later].value() and earlier < later)
+    }
+  }
+
+  var outcomes = List.filled_by(@parts.size, outcome => Size(outcome))
+  outcomes.sort_with((a, b) => @parts[a].compare(@parts[b]) > 0)
+  outcomes
+}
+
 pub fn total(numbers: [Nat]) -> Nat {
   claim result.value() == numbers.sum(number => number.value())
 

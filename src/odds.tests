@@ -9,3 +9,7 @@ test "weights are scaled to total one" {
 test "weights that are all zero give no odds" {
   expect Odds.of_weights(fractions(each("", "0", "0 0/3 0%"))) is none
 }
+
+test "the likeliest outcome is ranked first, and those that tie keep their order" {
+  expect odds_of("1 3 0 3 1 2").ranking() == [1, 3, 5, 0, 4, 2]
+}

@@ -57,14 +57,10 @@ fn draw_map(bay: Grid, cell: fn(Size) -> Text) -> Text {
   unicode.format_table(lines, List.filled(bay.columns + 1, unicode.Align.right))
 }
 
-// The likeliest account comes first, and those that tie keep the order of the file.
 fn standings(entered: Search, outlook: Outlook) -> Text {
   now = outlook.belief.accounts
-  var ranking = List.filled_by(entered.accounts.size, account => account)
-  ranking.sort_with((a, b) => now.parts[a].compare(now.parts[b]) > 0)
-
   var lines: List<List<Text>> = [["Account", "At first", "Now", "Exactly"]]
-  for account in ranking {
+  for account in now.ranking() {
     lines.push([
       entered.accounts[account].name,
       entered.weights.chance(account).percent_text(),
