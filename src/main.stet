@@ -6,6 +6,9 @@ import ./report
 import ./search { Contradiction }
 import ./search_file { Mistake }
 
+// Only this one function changes a file, so its claims cover all that's ever saved.
+claim never uses files except [files.read, enter_empty_dives]
+
 // Keeps exact odds for a wreck's location, and allocates the remaining dives.
 data Options { command: Command }
 
@@ -45,6 +48,14 @@ fn show(file: cli.File) -> u8 {
 data Update { contents: Text, report: Text, warnings: List<Text> }
 
 fn add_dives(contents: Str, names: [Text]) -> Update {
+  claim if succeeds { result.contents.starts_with(contents) }
+
+  // What's saved can be shown, and the report is the one that `show` then prints.
+  claim if succeeds { search_file.parse(result.contents) succeeds }
+  claim if succeeds and search_file.parse(result.contents) returns saved {
+    result.report == report.write(saved, saved.outlook())
+  }
+
   before = search_file.parse(contents)
   squares = names.map(name => search_file.parse_square(none, name, before.bay))
   longer = search_file.with_empty_dives(contents, before.bay, squares)
@@ -59,9 +70,16 @@ fn add_dives(contents: Str, names: [Text]) -> Update {
 
 // Entering a dive twice would skew the odds, so each failure says whether the dives were saved.
 fn enter_empty_dives(file: cli.File, names: [Text]) -> u8 {
+  // All of the dives go into one update, and the file is changed in no other way.
+  claim io.update.calls.size <= 1
+  claim never uses files except [io.update]
+
   path = file.path()
   var update: Update? = none
   io.update(path, saved => {
+    // Nothing that was in the file is lost, and a missing file isn't made.
+    claim if succeeds { saved is some(had) and result.starts_with(had) }
+
     bytes = saved else fail io.error(path, :missing)
     next = add_dives(bytes.utf8() else fail io.error(path, :not_utf8), names)
     update = next

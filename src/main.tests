@@ -99,6 +99,14 @@ test "if the report is lost, the message says that the dives weren't" with scena
   })
 }
 
+test "show says so if its report is lost" with scenarios {
+  with_bay(() => {
+    process = start_command("show bay")
+    process.close_output()
+    expect process.wait_for_exit(1m) == 3
+  })
+}
+
 table Concurrent | arguments: Str {
   show           | "show bay"
   one_dive       | "empty bay A1"
