@@ -1,3 +1,4 @@
+import ./drawn { Case, Draw, Pick }
 import ./samples { odds_text }
 
 const valid = """
@@ -99,4 +100,26 @@ test "empty dives are added on a line of their own, which ends as the others do"
   bay = Grid { columns: 2, rows: 2 }
   expect with_empty_dives(each("a\n# b", "a\n# b\n"), bay, [3, 0]) == "a\n# b\nempty B2 A1\n"
   expect with_empty_dives("a\r\nb", bay, [1]) == "a\r\nb\r\nempty B1\r\n"
+}
+
+type NewDives = List<Pick> where 1 <= it.size <= 5
+
+test "a drawn file reads back as the same search with just the new dives" (
+  draw: Draw,
+  picks: NewDives,
+  is_wide: Bool,
+) {
+  drawn = if is_wide { draw.case_in(30, 2) } else { draw.case() }
+  squares = picks.map(pick => Size(pick % drawn.seabeds.size))
+  text = Case { ..drawn, left: drawn.left + squares.size }.file()
+  before = parse(text)
+  expect before.empty_dives.map(square => Int(square)) == drawn.dives
+
+  expected = Search { ..before, empty_dives: before.empty_dives + squares }
+  expect parse(with_empty_dives(text, before.bay, squares)) == expected
+
+  // The same goes for entering them one at a time.
+  var longer = copy text
+  for square in squares { longer = with_empty_dives(longer, before.bay, [square]) }
+  expect parse(longer) == expected
 }

@@ -1,0 +1,158 @@
+// Generated searches, and the files in which people might enter them. Nothing here calls the
+// program, so that tests can hold it against these.
+
+// A number as it's written, and what it means. Many are equal, so that odds often tie.
+pub table Number | text: Str | top: Int | bottom: Int {
+  half           | "1/2"     | 1        | 2
+  one            | "1"       | 1        | 1
+  zero           | "0"       | 0        | 1
+  zero_percent   | "0%"      | 0        | 1
+  zero_fraction  | "0/3"     | 0        | 1
+  one_percent    | "100%"    | 1        | 1
+  one_decimal    | "1.0"     | 1        | 1
+  one_fraction   | "3/3"     | 1        | 1
+  half_decimal   | "0.5"     | 1        | 2
+  half_places    | ".50"     | 1        | 2
+  half_percent   | "50%"     | 1        | 2
+  third          | "2/6"     | 1        | 3
+  three_quarters | "0.75"    | 3        | 4
+  five_sevenths  | "5/7"     | 5        | 7
+  sixteenth      | "6.25%"   | 1        | 16
+  rare           | "0.0005"  | 1        | 2000
+  almost         | "99.95%"  | 1999     | 2000
+  two            | "2"       | 2        | 1
+  three          | "03"      | 3        | 1
+  two_and_a_half | "250%"    | 5        | 2
+  many           | "1999"    | 1999     | 1
+}
+
+pub type Chance = Number where it.top <= it.bottom
+pub type Side = Int where 1 <= it <= 30
+type Columns = Int where 1 <= it <= 4
+type Rows = Int where 1 <= it <= 3
+pub type DivesLeft = Int where 0 <= it <= 4
+
+// A square of a bay of any size, which wraps around if the bay is smaller.
+pub type Pick = Int where 0 <= it < 60
+
+pub data Seabed { chance: Chance, is_closed: Bool }
+
+// If an account's shares of the bay are all zero, its `favorite` square gets one.
+data Story { weight: Number, shares: [Number; 12], favorite: Pick }
+
+// What a file may end with, after its last entry.
+table Ending       | text: Str {
+  newline          | "\n"
+  nothing          | ""
+  blank_lines      | "\n\n  "
+  comment          | "\n# empty A1"
+  trailing_comment | " # for now"
+  carriage_return  | "\r"
+}
+
+// Ways to write a file that don't change what it says.
+pub data Style {
+  first_entry: Pick,
+  has_crlf: Bool,
+  has_byte_order_mark: Bool,
+  has_tabs: Bool,
+  has_dots: Bool,
+  has_lower_case: Bool,
+  has_line_per_square: Bool,
+  ending: Ending,
+}
+
+// What's generated. Its lists are repeated or cut to fit the bay.
+pub data Draw {
+  columns: Columns,
+  rows: Rows,
+  seabeds: [Seabed; 12],
+  first: Story,
+  others: [Story?; 3],
+  dives: [Pick?; 6],
+  left: DivesLeft,
+  style: Style,
+}
+
+pub data Told { name: Text, weight: Number, shares: List<Number> }
+
+// A valid search, though its dives may be a contradiction. Squares are in reading order.
+pub data Case {
+  columns: Int,
+  rows: Int,
+  seabeds: List<Seabed>,
+  accounts: List<Told>,
+  dives: List<Int>,
+  left: Int,
+  style: Style,
+}
+
+// These are in no alphabetical order, and one looks like a keyword and a comment.
+const account_names: List<Text> = ["The diver", "empty A1 #2", "Amphorae", "Log"]
+
+pub fn Draw.case(self) -> Case { @case_in(@columns, @rows) }
+
+pub fn Draw.case_in(self, columns: Side, rows: Side) -> Case {
+  count = columns * rows
+  var accounts = List<Told>()
+  for number, story in [@first] + @others.filter_map(story => story) {
+    var shares = List.filled_by(count, square => story.shares[square % 12])
+    if shares.all(share => share.top == 0) { shares[story.favorite % count] = :one }
+    accounts.push(Told { name: account_names[number], weight: story.weight, shares })
+  }
+
+  if accounts.all(account => account.weight.top == 0) { accounts[0].weight = :one }
+  Case {
+    columns,
+    rows,
+    seabeds: List.filled_by(count, square => @seabeds[square % 12]),
+    accounts,
+    dives: @dives.filter_map(dive => dive).map(dive => dive % count),
+    left: @left,
+    style: @style,
+  }
+}
+
+const letters: List<Text> =
+  "A B C D E F G H I J K L M N O P Q R S T U V W X Y Z AA AB AC AD".words().map(word => copy word)
+
+pub fn column_letters(column: Int) -> Text { letters[column] }
+
+pub fn Case.name(self, square: Int) -> Text {
+  "{letters[square % @columns]}{square / @columns + 1}"
+}
+
+// The name as the person who wrote this file would type it.
+pub fn Case.typed(self, square: Int) -> Text {
+  if @style.has_lower_case { @name(square).lower_ascii() } else { @name(square) }
+}
+
+pub fn Case.file(self) -> Text {
+  closed = List.filled_by(@seabeds.size, at => at).filter(square => @seabeds[square].is_closed)
+  accounts = @accounts.map(
+    account => "account {account.weight.text} {account.name}\n{@rows_of(account.shares)}"
+  )
+  var entries: List<Text> = [
+    "dives {@dives.size + @left}",
+    "detection\n{@rows_of(@seabeds.map(seabed => seabed.chance))}",
+    accounts.join("\n\n"),
+  ]
+  if closed.size > 0 { entries.push(@lines_of("closed", closed)) }
+  if @dives.size > 0 { entries.push(@lines_of("empty", @dives)) }
+
+  first = @style.first_entry % entries.size
+  var text = (entries[first..] + entries[..first]).join("\n") + @style.ending.text
+  if @style.has_tabs { text = text.replace(" ", "\t") }
+  if @style.has_crlf { text = text.replace("\n", "\r\n") }
+  if @style.has_byte_order_mark { "\u{feff}{text}" } else { text }
+}
+
+fn Case.rows_of(self, numbers: [Number]) -> Text {
+  words = numbers.map(number => if @style.has_dots and number.top == 0 { "." } else { number.text })
+  words.chunks(@columns).map(row => "  {row.join(" ")}").join("\n")
+}
+
+fn Case.lines_of(self, keyword: Str, squares: [Int]) -> Text {
+  separator = if @style.has_line_per_square { "\n{keyword} " } else { " " }
+  "{keyword} {squares.map(square => @typed(square)).join(separator)}"
+}
