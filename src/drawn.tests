@@ -8,7 +8,7 @@ pub table Number | text: Str | top: Int | bottom: Int {
   zero           | "0"       | 0        | 1
   zero_percent   | "0%"      | 0        | 1
   zero_fraction  | "0/3"     | 0        | 1
-  one_percent    | "100%"    | 1        | 1
+  one_as_percent | "100%"    | 1        | 1
   one_decimal    | "1.0"     | 1        | 1
   one_fraction   | "3/3"     | 1        | 1
   half_decimal   | "0.5"     | 1        | 2

@@ -1,6 +1,7 @@
 // Compares the printed report with a slow model that's written from the spec's words. The model
 // applies Bayes' rule one dive at a time and tries every allocation, with fractions of its own.
 import big { Nat }
+import ./drawn { Case, Draw, Number, Pick, Seabed }
 import ./report
 import ./search { Contradiction }
 import ./search_file
@@ -33,6 +34,17 @@ fn Ratio.is_above(self, other: Ratio) -> Bool {
 
 fn Ratio.written(self) -> Text { "{@top}/{@bottom}".trim_suffix("/1") }
 
+fn Ratio.percent(self) -> Text {
+  if self == ratio(0, 1) { return "0%" }
+  if self == ratio(1, 1) { return "100%" }
+  halves =
+    @top.mul(Nat.from_u64(2000)).div_rem(@bottom)?.quotient.to_u64() else panic("not a chance")
+  tenths = (halves + 1) / 2
+  if tenths == 0 { return "<0.1%" }
+  if tenths == 1000 { return ">99.9%" }
+  "{tenths / 10}.{tenths % 10}%"
+}
+
 fn Ratio.plus(self, other: Ratio) -> Ratio {
   lowest(@top.mul(other.bottom).add(other.top.mul(@bottom)), @bottom.mul(other.bottom))
 }
@@ -47,65 +59,27 @@ fn sum_of(ratios: [Ratio]) -> Ratio {
   sum
 }
 
-const names: List<Text> = ["A1", "B1", "C1", "A2", "B2", "C2"]
+fn value_of(number: Number) -> Ratio { ratio(number.top, number.bottom) }
 
-type Square = Int where 0 <= it < 6
-type Small = Int where 0 <= it <= 3
-type Sightings = Int where 0 <= it <= 4
-
-// A dive sees the wreck `seen` times for every `missed` times that it doesn't, or never if both
-// are 0.
-data Seabed { seen: Sightings, missed: Small, is_closed: Bool }
-
-// An account's weight is `weight / (1 + divisor)`. Its `favorite` square gets one more share, so
-// that it always puts the wreck somewhere.
-data Story { weight: Small, divisor: Small, shares: [Small; 6], favorite: Square }
-
-data Case { bay: [Seabed; 6], first: Story, others: [Story?; 2], dives: [Square?; 5], left: Small }
-
-fn Seabed.chance(self) -> Ratio { ratio(@seen, max(@seen + @missed, 1)) }
-
-fn Story.spread(self) -> List<Ratio> {
-  List.filled_by(6, square => ratio(@shares[square] + Int(square == @favorite), 1))
+fn shares_of(numbers: [Number]) -> List<Ratio> {
+  total = sum_of(numbers.map(number => value_of(number)))
+  numbers.map(number => value_of(number).over(total))
 }
 
-// The first account always has some weight.
-fn Case.stories(self) -> List<Story> {
-  [Story { ..@first, weight: max(@first.weight, 1) }] + @others.filter_map(story => story)
-}
-
-fn Case.empty_dives(self) -> List<Square> { @dives.filter_map(dive => dive) }
-
-fn two_rows(cells: [Ratio]) -> Text {
-  words = cells.map(cell => cell.written())
-  "{words[..3].join(" ")}\n{words[3..].join(" ")}\n"
-}
-
-fn Case.file(self, dives: [Square]) -> Text {
-  var text =
-    "dives {dives.size + @left}\ndetection\n{two_rows(@bay.map(seabed => seabed.chance()))}"
-  for number, story in @stories() {
-    text.add("account {story.weight}/{story.divisor + 1} story{number}\n{two_rows(story.spread())}")
-  }
-
-  for square, seabed in @bay {
-    if seabed.is_closed { text.add("closed {names[square]}\n") }
-  }
-
-  for square in dives { text.add("empty {names[square]}\n") }
-  text
+fn first_standings(case: Case) -> List<Ratio> {
+  shares_of(case.accounts.map(account => account.weight))
 }
 
 // Returns the chance of each account and square together, or none if the dives are impossible.
-fn Case.joint_odds(self) -> List<List<Ratio>>? {
-  var odds = try scaled_to_one(@stories().map(story => {
-    weight = ratio(story.weight, story.divisor + 1)
-    story.spread().map(share => weight.times(share.over(sum_of(story.spread()))))
-  }))
+fn joint_odds(case: Case) -> List<List<Ratio>>? {
+  var odds = List<List<Ratio>>()
+  for number, weight in first_standings(case) {
+    odds.push(shares_of(case.accounts[number].shares).map(share => weight.times(share)))
+  }
 
-  for square in @empty_dives() {
+  for square in case.dives {
     for edit row in odds {
-      row[square] = row[square].times(@bay[square].chance().complement())
+      row[square] = row[square].times(value_of(case.seabeds[square].chance).complement())
     }
 
     odds = try scaled_to_one(odds)
@@ -120,73 +94,163 @@ fn scaled_to_one(rows: [List<Ratio>]) -> List<List<Ratio>>? {
   rows.map(row => row.map(cell => cell.over(total)))
 }
 
-fn Case.success(self, map: [Ratio], square: Int, dives: Int) -> Ratio {
+fn success(case: Case, map: [Ratio], square: Int, dives: Int) -> Ratio {
   var missed = ratio(1, 1)
-  for _ in 0..dives { missed = missed.times(@bay[square].chance().complement()) }
+  for _ in 0..dives {
+    missed = missed.times(value_of(case.seabeds[square].chance).complement())
+  }
+
   map[square].times(missed.complement())
 }
 
-// Tries every way to share up to `dives` dives among the open squares from this one on.
-fn Case.best_success(self, map: [Ratio], square: Int, dives: Int) -> Ratio {
-  var best = ratio(0, 1)
-  if square == 6 { return best }
-  most = if @bay[square].is_closed { 0 } else { dives }
+// `dives` has the square of each dive, in reading order.
+data Allocation { dives: List<Int>, chance: Ratio }
+
+// Of two that are equally likely to succeed, the better has fewer dives, or else earlier squares.
+fn Allocation.is_better_than(self, other: Allocation) -> Bool {
+  if @chance != other.chance { return @chance.is_above(other.chance) }
+  if @dives.size != other.dives.size { return @dives.size < other.dives.size }
+  @dives < other.dives
+}
+
+// Tries every way to share up to `left` dives among the open squares from this one on.
+fn best_allocation(case: Case, map: [Ratio], square: Int, left: Int) -> Allocation {
+  var best = Allocation { dives: [], chance: ratio(0, 1) }
+  if square == map.size or left == 0 { return best }
+  most = if case.seabeds[square].is_closed { 0 } else { left }
   for here in 0..=most {
-    chance = @success(map, square, here).plus(@best_success(map, square + 1, dives - here))
-    if chance.is_above(best) { best = chance }
+    rest = best_allocation(case, map, square + 1, left - here)
+    tried = Allocation {
+      dives: List.filled(here, square) + rest.dives,
+      chance: success(case, map, square, here).plus(rest.chance),
+    }
+
+    if tried.is_better_than(best) { best = tried }
   }
 
   best
 }
 
-fn printed(file: Str) -> Text {
-  entered = search_file.parse(file)
-  report.write(entered, entered.outlook())
-}
+// Lines up the cells to the right, apart from the first and last of each row if `has_labels`.
+fn lined_up(rows: [List<Text>], has_labels: Bool) -> Text {
+  var text = ""
+  for row in rows {
+    cells = List.filled_by(row.size, at => {
+      width = rows.map(other => other[at].size).max() else 0
+      if has_labels and at == 0 { return row[at].pad_end(width) }
+      if has_labels and at == row.size - 1 { copy row[at] } else { row[at].pad_start(width) }
+    })
 
-// Returns the words of the line that begins with this label.
-fn line_of(text: Str, label: Str) -> List<Str>? {
-  line = try text.lines().first_where(each_line => each_line.starts_with("{label} "))
-  line.words().list()
-}
-
-test "the report matches the model, in any order of the dives" (case: Case) {
-  file = case.file(case.empty_dives())
-  joint = case.joint_odds() else {
-    expect printed(file) fails Contradiction {}
-    return
+    text.add("{cells.join("  ")}\n")
   }
 
-  text = printed(file)
-  expect text == printed(case.file(case.empty_dives().reversed()))
-  expect text == printed(case.file(case.empty_dives().sorted()))
+  text
+}
 
-  map = List.filled_by(6, square => sum_of(joint.map(row => row[square])))
+fn map_text(case: Case, cells: [Text]) -> Text {
+  var rows: List<List<Text>> = [[""] + List.filled_by(case.columns, at => drawn.column_letters(at))]
+  for row in cells.chunks(case.columns) { rows.push(["{rows.size}"] + row) }
+  lined_up(rows, has_labels: false)
+}
+
+fn dives_text(case: Case) -> Text {
+  places = case.dives.sorted().chunks_by(square => square).map(same => {
+    if same.size == 1 { case.name(same[0]) } else { "{case.name(same[0])} ({same.size} times)" }
+  })
+
+  listed = if places.is_empty() { "none yet" } else { places.join(", ") }
+  "Empty dives: {listed}\nDives left: {case.left} of {case.left + case.dives.size}\n"
+}
+
+fn standings_text(case: Case, now: [Ratio]) -> Text {
+  var rows: List<List<Text>> = [["Account", "At first", "Now", "Exactly"]]
+  var waiting = List.filled_by(now.size, number => number)
+  while waiting.find_where(one => waiting.all(other => not now[other].is_above(now[one])))
+      is some(place) {
+    number = waiting.remove(place)
+    at_first = first_standings(case)[number].percent()
+    rows.push([case.accounts[number].name, at_first, now[number].percent(), now[number].written()])
+  }
+
+  lined_up(rows, has_labels: true)
+}
+
+fn plan_text(case: Case, map: [Ratio], plan: Allocation) -> Text {
+  if case.left == 0 { return "No dives are left.\n" }
+  next = best_allocation(case, map, 0, 1).dives.first()
+    else return "No dive in an open square could find the wreck.\n"
+
+  var rows: List<List<Text>> = [["Plan", "Dives", "Success", "Exactly"]]
+  for same in plan.dives.chunks_by(square => square) {
+    chance = success(case, map, same[0], same.size)
+    rows.push([case.name(same[0]), "{same.size}", chance.percent(), chance.written()])
+  }
+
+  rows.push(["In all", "{plan.dives.size}", plan.chance.percent(), plan.chance.written()])
+  spare = match case.left - plan.dives.size {
+    0 => ""
+    1 => "1 dive is spare, since no further dive could find the wreck.\n"
+    count => "{count} dives are spare, since no further dive could find the wreck.\n"
+  }
+
+  "{lined_up(rows, has_labels: true)}{spare}\nDive next at {case.name(next)}.\n"
+}
+
+// Returns all that should be printed, or none if the dives are a contradiction.
+pub fn expected_report(case: Case) -> Text? {
+  joint = try joint_odds(case)
+  map = List.filled_by(case.seabeds.size, square => sum_of(joint.map(row => row[square])))
   expect sum_of(map) == ratio(1, 1)
-  exact_map = text.cut_text("as exact fractions\n").1 else panic("no exact map")
-  shown = ["1", "2"].map(row => (line_of(exact_map, row) else panic("no map"))[1..].join(" "))
-  expect "{shown.join("\n")}\n" == two_rows(map)
-  for number, row in joint {
-    expect line_of(text, "story{number}")?.last() == sum_of(row).written()
+  plan = best_allocation(case, map, 0, case.left)
+  marked = List.filled_by(map.size, square => {
+    if case.seabeds[square].is_closed { return "[{map[square].percent()}]" }
+    if plan.dives.has(square) { "*{map[square].percent()}" } else { map[square].percent() }
+  })
+
+  [
+    dives_text(case),
+    "Where the wreck lies (* dive here, [ ] closed)\n{map_text(case, marked)}",
+    "The same odds as exact fractions\n{map_text(case, map.map(chance => chance.written()))}",
+    standings_text(case, joint.map(row => sum_of(row))),
+    plan_text(case, map, plan),
+  ].join("\n")
+}
+
+// Returns none for a contradiction.
+fn printed(case: Case) -> Text? {
+  entered = search_file.parse(case.file())
+  report.write(entered, entered.outlook() catch Contradiction {} { return none })
+}
+
+test "the report matches the model, in any order of the dives" (draw: Draw) {
+  case = draw.case()
+  expected = expected_report(case)
+  expect printed(case) == expected
+  expect printed(Case { ..case, dives: case.dives.reversed() }) == expected
+  expect printed(Case { ..case, dives: case.dives.sorted() }) == expected
+}
+
+test "the report matches the model past column Z and row 9" (draw: Draw, is_wide: Bool) {
+  long = if is_wide { draw.case_in(28, 1) } else { draw.case_in(2, 11) }
+  case = Case { ..long, left: min(long.left, 2) }  // The model would be slow with more.
+  expect printed(case) == expected_report(case)
+}
+
+// Random dives are seldom a contradiction. Here each square that an account names is dived with
+// certain detection, apart from one, whose detection and dives are left as they were drawn.
+test "the report matches the model on the edge of a contradiction" (draw: Draw, spared: Pick?) {
+  var case = draw.case()
+  for square in 0..case.seabeds.size {
+    if spared is some(pick) and pick % case.seabeds.size == square { continue }
+    if case.accounts.any(account => account.weight.top > 0 and account.shares[square].top > 0) {
+      case.seabeds[square].chance = :one_as_percent
+      case.dives.push(square)
+    }
   }
 
-  var used = 0, chance = ratio(0, 1)
-  for square, name in names {
-    words = line_of(text, name) else continue
-    dives = words[1].to_int() else panic("no number of dives")
-    expect not case.bay[square].is_closed
-    expect words.last() == case.success(map, square, dives).written()
-    used += dives
-    chance = chance.plus(case.success(map, square, dives))
+  if expected_report(case) is some(expected) {
+    expect printed(case) == expected
+  } else {
+    expect printed(case) is none
   }
-
-  expect used <= case.left
-  expect chance == case.best_success(map, 0, case.left)
-  if used == 0 { return }
-
-  expect line_of(text, "In all")?.last() == chance.written()
-  next =
-    names.find_where(name => text.ends_with("Dive next at {name}.\n")) else panic("no next dive")
-  expect line_of(text, names[next]) is not none
-  expect case.success(map, next, 1) == case.best_success(map, 0, 1)
 }
