@@ -3,6 +3,8 @@ import server/scenarios {
   CommandResult, check_all_or_nothing, check_concurrent, read_file, run_command, start_command,
   write_file,
 }
+import ./drawn { Case, Draw, Pick }
+import ./model
 
 const bay = "dives 3\ndetection\n1 1/2 1\naccount 1 The log\n1 2 .\n"
 
@@ -46,6 +48,39 @@ test "empty saves the dives, and prints what show then would" with scenarios {
     expect read_file("bay") == "{bay}empty B1 B1\n"
     expect printed == run_command("show bay")
     expect printed.stdout.contains("1  2/3  1/3  0\n")
+  })
+}
+
+type NewDives = List<Pick> where 1 <= it.size <= 3
+
+test "on a drawn file, empty saves just its dives or refuses them all" (draw: Draw, picks: NewDives)
+    with scenarios {
+  before = draw.case()
+  squares = picks.map(pick => pick % before.seabeds.size)
+  after = Case { ..before, dives: before.dives + squares, left: before.left - squares.size }
+  expected = if after.left < 0 { none } else { model.expected_report(after) }
+  with_bay(() => {
+    write_file("bay", before.file())
+    printed = run_command("empty bay {squares.map(square => before.typed(square)).join(" ")}")
+    saved = read_file("bay") else panic("the file is gone")
+    if expected is some(text) {
+      warnings = squares
+        .filter(square => before.seabeds[square].is_closed)
+        .map(square => "dive: {before.name(square)} is closed, but its dive was saved\n")
+      expect printed == CommandResult { stdout: text, stderr: warnings.join("") }
+      expect search_file.parse(saved) == search_file.parse(after.file())
+      expect run_command("show bay") == CommandResult { stdout: text }
+    } else {
+      total = before.dives.size + before.left
+      reason = if after.left < 0 {
+        "the empty dives come to {after.dives.size}, but the \"dives\" line allows {total}"
+      } else {
+        copy contradiction
+      }
+
+      expect printed == refusal(1, "bay: {reason}; nothing was saved")
+      expect saved == before.file()
+    }
   })
 }
 
