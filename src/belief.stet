@@ -105,6 +105,20 @@ pub fn after_dives(prior: Prior, sight: Detection, empty: [Size]) -> Belief? {
     List.filled_by(empty.size, square => prior.square_total(square).mul(likelihoods[square]))
   )
   totals = prior.rows.map(row => weighted_total(row, likelihoods))
+
+  // This step isn't needed, but without it the claim about the accounts takes a long search.
+  prove every account, row in prior.rows {
+    totals[account].value() == range_list(0, row.size)
+      .sum(square => row[square].value() * likelihood(sight, empty, square))
+  } by {
+    sum_same(
+      range_list(0, row.size),
+      square => row[square].value() * likelihoods[square].value(),
+      square => row[square].value() * likelihood(sight, empty, square),
+    )
+  }
+
+  // Some square has a chance, so some account has too, and the panic below can't happen.
   prove any square in 0..empty.size {
     prior.of_square(square) > 0 and likelihoods[square].value() > 0
   }

@@ -85,6 +85,7 @@ pub fn Prospects.best_plan(self) -> List<Size> {
     }
   }
 
+  // A plan that has any dives has the best single one.
   claim result.sum() == 0 or any square, dives in result { dives > 0 and @is_best_dive(square) }
 
   var plan = List.filled(@closed.size, Size(0)), used: Size = 0
@@ -104,6 +105,7 @@ pub fn Prospects.best_plan(self) -> List<Size> {
       dives == 0 or every earlier in 0..square { gains[earlier].value() < @gain(square, dives - 1) }
     }
 
+    // The first dive went to the best square, and no dive is ever taken back.
     invariant used == 0 or any square, dives in plan { dives > 0 and @is_best_dive(square) }
 
     best = first_largest(gains)
@@ -149,16 +151,7 @@ pub fn Prospects.next_square(self) -> Size? {
   claim if result is some(next) { @is_best_dive(next) }
   claim if result is some(next) and @best_plan() returns plan { plan[next] > 0 }
 
-  single = Prospects { ..self, dives_left: min(@dives_left, 1) }
-  plan = single.best_plan()
-  prove every square in 0..@closed.size { single.has_hope(square, 0) == @has_hope(square, 0) }
-  prove every square in 0..@closed.size { single.one_dive(square) == @one_dive(square) }
-  prove every square in 0..@closed.size { single.is_best_dive(square) == @is_best_dive(square) }
-  prove every a in 0..plan.size {
-    every b in 0..a { plan[a] + plan[b] <= plan.sum() }
-  }
-
-  plan.find(1)
+  Prospects { ..self, dives_left: min(@dives_left, 1) }.best_plan().find(1)
 }
 
 // Returns the chance that this many dives in this square find the wreck.

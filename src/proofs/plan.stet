@@ -64,11 +64,7 @@ proof fn earlier_squares_add_less(given: Prospects, plan: [Size], square: Int) {
     given.closed[earlier]
       or given.added_by(earlier, plan[earlier] + 1) < given.added_by(square, plan[square])
   } by {
-    if not given.closed[earlier] {
-      prove plan[earlier] + plan[square] <= plan.sum()
-      gain_is_what_a_dive_adds(given, earlier, plan[earlier])
-      gain_is_what_a_dive_adds(given, square, plan[square] - 1)
-    }
+    if not given.closed[earlier] { gain_is_what_a_dive_adds(given, earlier, plan[earlier]) }
   }
 }
 
