@@ -39,6 +39,9 @@ pub fn Search.outlook(self) -> Outlook {
   // isn't proved to give a divisor, and which recurses to multiply and divide.
   claim never panics except [fraction.divide_exactly, "deep recursion"]
 
+  // It always comes to an answer, though a huge number of dives takes very long.
+  claim terminates
+
   // No other square loses its chance, whether it's closed or not.
   claim if succeeds {
     result.belief.squares.parts.size == @bay.columns * @bay.rows
