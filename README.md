@@ -73,16 +73,34 @@ The exit code is 1 for a mistake in the search, 2 for a wrong command line or a 
 There's no limit on size. A bay of 10,000 squares with 1,000 dives left takes about 0.2 s. Exact fractions grow with each dive, so planning 100,000 dives takes seconds even in a small bay, and millions are impractical.
 
 ## What's proved
-For any search, once its file has been read and before its report is printed:
+These hold for any search, once its file has been read and before its report is printed.
+
+The odds:
 - The odds of the squares total exactly one, and so do the standings of the accounts.
 - Both are exactly what Bayes' rule gives for the weights, the accounts, the detection and the empty dives.
-- They depend only on how many empty dives each square has had, and not on their order, or on which squares are closed.
-- A square that had a chance loses it only after a dive there whose detection was certain. Dives are called a contradiction only if they leave no square a chance.
-- The plan has no dive in a closed square, and no more dives than are left. No other such plan is likelier to find the wreck, and its chance is worked out exactly.
+- They don't depend on the order of the dives, or on which squares are closed.
+- A square has no chance just when no account with any weight gives it one, or it had an empty dive whose detection was certain.
+- A search is refused as a contradiction if that's so of every square, and never otherwise.
 
-Also, `show` changes no file, and the text that `empty` builds to save begins with all of the old text.
+The plan:
+- It has no dive in a closed square, and no more dives than are left. No other such plan is likelier to find the wreck, and its chance is worked out exactly.
+- Each of its dives could find the wreck, and a dive is left spare only if it couldn't in any open square.
+- A tie goes to the first square in reading order.
+- The square for "Dive next" is open, and is in the plan. No single dive in another open square is likelier to succeed, and none in an earlier one is as likely. There's no such square just when no dive is left, or none in an open square could find the wreck.
 
-## What's only tested or checked
-- Reading the file, printing the report, and the choice of "Dive next" are tested. Whole reports are compared with a slow model that tries every allocation, and one of 10,400 squares with Python's fractions.
-- That `empty` saves all of its dives or none is tested under simulated kills, power cuts and disk failures, and with commands that run at the same time.
-- The proofs cover runs that finish. Each division that should be exact is checked as it runs, and would stop the program if it weren't. That printed fractions are in lowest terms is tested.
+Updating the odds and allocating the dives come to an end and don't crash, apart from the limits in the last section.
+
+Parts of the report are proved too. It ends by naming the square that was chosen for "Dive next". The ranking of the accounts has each once, likeliest first, with ties in the file's order. A chance is rounded to the nearest tenth of a percent, with halves going up, and is written as 0% or 100% just when that's exact.
+
+As for the file, only `empty` changes one, in a single update, and what it saves begins with all that the file held. The text that it builds can be read as a search, and its report is the one for that text.
+
+## What's only tested
+- **Reading the file,** including its numbers and the names of squares. The proofs start from the search that was read.
+- **The rest of the report:** which number is printed where, how its digits are written, the marks on the map, and that fractions are in lowest terms. Whole reports are compared, character for character, with a slow model that tries every allocation. The generated searches have bays of many shapes, every way to write a number, ties and contradictions. One of 10,400 squares is compared with Python's fractions.
+- **That the saved file is the same search with just the new dives,** and that a refusal leaves the file as it was. This is tried on generated files, with different layouts and line endings.
+- **That `empty` saves all of its dives or none,** under simulated kills, power cuts and disk failures, and with commands that run at the same time.
+
+## Where the proofs stop
+- Each division that should be exact is checked as it runs, and would stop the program if it weren't. So is the rule that a search's parts fit its bay.
+- The other proofs cover runs that finish. That reading a file and printing a report don't crash is only tested.
+- Nothing limits time, memory or the stack, so a search with millions of dives may not finish in practice.
