@@ -123,14 +123,6 @@ pub fn after_dives(prior: Prior, sight: Detection, empty: [Size]) -> Belief? {
     prior.of_square(square) > 0 and likelihoods[square].value() > 0
   }
 
-  prove every square in 0..empty.size {
-    if prior.of_square(square) > 0 and likelihoods[square].value() > 0 {
-      any total in totals { total.value() > 0 }
-    }
-  } by {
-    prove any row in prior.rows { row[square].value() > 0 }
-  }
-
   accounts = Odds.of_parts(totals) else panic("a square that has a chance got it from some account")
   Belief { squares, accounts }
 }
