@@ -36,6 +36,17 @@ test "every part of a file is read" {
   expect (read.closed, read.empty_dives, read.total_dives) == ([1], [0, 2, 0], 3)
 }
 
+test "a comment doesn't hide the line after it" {
+  newline = each("\r", "\u{2028}")
+  read = parse("{valid.replace("dives 3", "dives 4")} # Monday{newline}empty B2{newline}closed A1")
+  expect (read.closed, read.empty_dives) == ([1, 0], [0, 2, 0, 3])
+}
+
+test "rows that end with a carriage return don't run together" {
+  expect parse("dives 1\ndetection\n1 1\r1 1\naccount 1 a\n3 1\r1 9").bay
+    == Grid { columns: 2, rows: 2 }
+}
+
 test "entries may come in any order" {
   expect parse("empty A1\naccount 1 a\n1\ndetection\n0\ndives 1").empty_dives == [0]
 }
