@@ -40,6 +40,21 @@ pub data Seabed { chance: Chance, is_closed: Bool }
 // If an account's shares of the bay are all zero, its `favorite` square gets one.
 data Story { weight: Number, shares: [Number; 12], favorite: Pick }
 
+// All that Unicode says must end a line.
+pub table LineEnd | text: Str {
+  line_feed       | "\n"
+  crlf            | "\r\n"
+  carriage_return | "\r"
+  vertical_tab    | "\u{b}"
+  form_feed       | "\u{c}"
+  next_line       | "\u{85}"
+  line_separator  | "\u{2028}"
+  paragraph       | "\u{2029}"
+}
+
+// A file's lines end with each of these in turn.
+pub type LineEnds = List<LineEnd> where 1 <= it.size <= 3
+
 // What a file may end with, after its last entry.
 table Ending       | text: Str {
   newline          | "\n"
@@ -53,7 +68,7 @@ table Ending       | text: Str {
 // Ways to write a file that don't change what it says.
 pub data Style {
   first_entry: Pick,
-  has_crlf: Bool,
+  line_ends: LineEnds,
   has_byte_order_mark: Bool,
   has_tabs: Bool,
   has_dots: Bool,
@@ -143,8 +158,18 @@ pub fn Case.file(self) -> Text {
   first = @style.first_entry % entries.size
   var text = (entries[first..] + entries[..first]).join("\n") + @style.ending.text
   if @style.has_tabs { text = text.replace(" ", "\t") }
-  if @style.has_crlf { text = text.replace("\n", "\r\n") }
+  text = with_line_ends(text, @style.line_ends)
   if @style.has_byte_order_mark { "\u{feff}{text}" } else { text }
+}
+
+fn with_line_ends(text: Str, ends: LineEnds) -> Text {
+  var joined = ""
+  for number, line in text.split('\n').list() {
+    if number > 0 { joined.add(ends[number % ends.size].text) }
+    joined.add(line)
+  }
+
+  joined
 }
 
 fn Case.rows_of(self, numbers: [Number]) -> Text {

@@ -47,6 +47,13 @@ test "rows that end with a carriage return don't run together" {
     == Grid { columns: 2, rows: 2 }
 }
 
+test "a drawn file reads the same however its lines end" (draw: Draw) {
+  drawn = draw.case()
+  var plain = copy drawn
+  plain.style.line_ends = [:line_feed]
+  expect parse(drawn.file()) == parse(plain.file())
+}
+
 test "entries may come in any order" {
   expect parse("empty A1\naccount 1 a\n1\ndetection\n0\ndives 1").empty_dives == [0]
 }
