@@ -17,6 +17,7 @@
 7. A dive that's entered is saved whole or not at all, and never costs us what was already in the file.
 
 ## Other rules that a user would notice
+- A line of the file ends at LF, CR LF, CR or any other of Unicode's line breaks, in any mix.
 - More empty dives than the `dives` line allows are refused, until that line is raised.
 - If one of the dives in an `empty` command is refused, none of them is saved.
 - Where squares are equally good for a dive, the first in reading order gets it.

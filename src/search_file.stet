@@ -21,6 +21,18 @@ data Row { line: Int, words: List<Text> }
 
 const keywords: List<Text> = ["dives", "detection", "account", "closed", "empty"]
 
+// All the ways that Unicode has to end a line. CR LF is just one, so it comes before its halves.
+const line_ends: List<Text> = [
+  "\r\n",
+  "\n",
+  "\r",
+  "\u{b}",
+  "\u{c}",
+  "\u{85}",
+  "\u{2028}",
+  "\u{2029}",
+]
+
 fn mistake(line: Int, take message: Text) -> Mistake { Mistake { line, message } }
 
 pub fn parse(text: Str) -> Search {
@@ -43,16 +55,16 @@ pub fn parse(text: Str) -> Search {
 pub fn with_empty_dives(text: Str, bay: Grid, squares: [Size]) -> Text {
   claim result.starts_with(text)
 
-  newline = if text.contains("\r\n") { "\r\n" } else { "\n" }
+  newline = line_ends.first_where(end => text.contains(end)) else "\n"
   var longer = copy text
-  if not text.ends_with("\n") { longer.add(newline) }
+  if not text.ends_with("\n") and not text.ends_with(newline) { longer.add(newline) }
   longer.add("empty {squares.map(square => bay.name(square)).join(" ")}{newline}")
   longer
 }
 
 fn split_entries(text: Str) -> List<Entry> {
   var entries = List<Entry>()
-  for index, content in text.lines() {
+  for index, content in lines_of(text) {
     line = index + 1
     words = words_of(content)
     first = words.first() else continue
@@ -68,6 +80,14 @@ fn split_entries(text: Str) -> List<Entry> {
   }
 
   entries
+}
+
+// `lines` alone knows only LF and CR LF, and would let a comment run on over the other line ends.
+fn lines_of(text: Str) -> List<Text> {
+  var plain = copy text
+  for end in line_ends { plain = plain.replace(end, "\n") }
+
+  plain.lines().map(line => copy line)
 }
 
 // A # begins a comment, except in the name of an account, which may well be "Diver #2".

@@ -54,6 +54,11 @@ test "a drawn file reads the same however its lines end" (draw: Draw) {
   expect parse(drawn.file()) == parse(plain.file())
 }
 
+test "each line end counts once in a mistake's line number" {
+  file = valid.replace("b1", "C1").replace("\n", each("\r\n", "\r", "\u{2028}"))
+  expect parse(file) fails Mistake { line: some(13), .. }
+}
+
 test "entries may come in any order" {
   expect parse("empty A1\naccount 1 a\n1\ndetection\n0\ndives 1").empty_dives == [0]
 }
@@ -118,6 +123,7 @@ test "empty dives are added on a line of their own, which ends as the others do"
   bay = Grid { columns: 2, rows: 2 }
   expect with_empty_dives(each("a\n# b", "a\n# b\n"), bay, [3, 0]) == "a\n# b\nempty B2 A1\n"
   expect with_empty_dives("a\r\nb", bay, [1]) == "a\r\nb\r\nempty B1\r\n"
+  expect with_empty_dives(each("a\rb", "a\rb\r"), bay, [1]) == "a\rb\rempty B1\r"
 }
 
 type NewDives = List<Pick> where 1 <= it.size <= 5
