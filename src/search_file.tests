@@ -106,6 +106,13 @@ test "a wrong account is refused" {
     == "there's no account with a weight above zero"
 }
 
+test "the rest of a weight isn't taken for the start of a name" {
+  expect complaint("1 The log", "50 % The log")
+    == `line 10: a weight has no spaces, and a name can't begin with "%"`
+  expect complaint("1 The log", "1 1/2 The log")
+    == `line 10: a weight has no spaces, and a name can't begin with "1/2"`
+}
+
 test "a wrong square is refused" {
   expect complaint("b1", "C1") == `line 13: "C1" isn't a square from A1 to B2`
   expect complaint("A2", "Β2") == `line 14: "Β2" isn't a square from A1 to B2, in Latin letters`
