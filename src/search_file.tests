@@ -113,6 +113,32 @@ test "the rest of a weight isn't taken for the start of a name" {
     == `line 10: a weight has no spaces, and a name can't begin with "1/2"`
 }
 
+type Digits = Int where 1 <= it <= 9999
+
+test "a number that's split by a space is refused, wherever it is" (a: Digits, b: Digits) {
+  var splits: List<Text> = ["{a} {a}/{b}", "{a} ½", "{a} / {b}"]
+  for number in ["{a}/{b}", "{a}.{b}", "{a}%", "{a}.{b}%"] {
+    for at in 1..number.size {
+      // Digits alone can't be told from the start of a name, as in "account 2 1907 survey".
+      if number[at..].to_u64() is none { splits.push("{number[..at]} {number[at..]}") }
+    }
+  }
+
+  for split in splits {
+    expect parse(valid.replace("0.25", split)) fails Mistake { .. }
+    expect parse(valid.replace(". 1", ". {split}")) fails Mistake { .. }
+    expect parse(valid.replace("dives 3", "dives {split}")) fails Mistake { .. }
+    expect parse(valid.replace("account 1", "account {split}")) fails Mistake { .. }
+  }
+}
+
+test "a name may begin with a year, a date or an ordinal" {
+  name = each("1907 survey", "1907", "12/5/1907 log", "12.5.1907", "2nd mate", "1. Diver")
+  read = parse(valid.replace("The log", name))
+  expect read.accounts[1].name == name
+  expect odds_text(read.weights) == "3/4 1/4"
+}
+
 test "a wrong square is refused" {
   expect complaint("b1", "C1") == `line 13: "C1" isn't a square from A1 to B2`
   expect complaint("A2", "Β2") == `line 14: "Β2" isn't a square from A1 to B2, in Latin letters`
