@@ -6,6 +6,7 @@
 - **What if the empty dives rule out every square?** No map could then total one, so the dive is refused and nothing is saved. An account or a certain detection has to be corrected first.
 - **Must every remaining dive be allocated?** We leave a dive unassigned when it would have no chance in any open square.
 - **Are repeated dives independent?** We assume so: each dive in a square has the same chance, and no dive reports a wreck that isn't there.
+- **Can an account's name begin with a whole number?** We say yes, for `account 2 1907 survey`. So `account 1 000 Log` has a weight of 1. The alternative is to refuse both.
 
 ## Rules that must always hold
 1. The map totals exactly one, and so do the standings of the accounts.
@@ -25,4 +26,5 @@
 - Accounts are listed likeliest first, and those that tie keep the order of the file.
 - An account may have a weight of zero, as long as one doesn't. Each has to give some square a chance.
 - Two accounts can't have the same name, even in different case.
+- An account's name can't begin with `%` or `/`, or with a word that's a fraction, a decimal or a percentage. So `account 30 % Log` and `account 1 1/2 Log` are refused, and not read with the wrong weight.
 - Percentages are rounded to a tenth, with halves going up. One that would round to 0 or 100 is shown as `<0.1%` or `>99.9%`.

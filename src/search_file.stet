@@ -137,6 +137,11 @@ fn parse_accounts(entries: [Entry], bay: Grid) -> (List<Account>, Odds) {
     }
 
     weights.push(parse_number(entry.line, entry.words[0]))
+    if could_end_a_number(entry.words[1]) {
+      message = "a weight has no spaces, and a name can't begin with \"{entry.words[1]}\""
+      fail mistake(entry.line, message)
+    }
+
     name = entry.words[1..].join(" ")
     if not names.add(unicode.name_key(name)) {
       fail mistake(entry.line, "there's already an account named \"{name}\"")
@@ -150,6 +155,15 @@ fn parse_accounts(entries: [Entry], bay: Grid) -> (List<Account>, Odds) {
   shares = Odds.of_weights(weights)
     else fail Mistake { line: none, message: "there's no account with a weight above zero" }
   (accounts, shares)
+}
+
+// This is so of the second word in "30 %", "1 / 2", "1 1/2" or "1 ½". A whole number is taken to
+// begin a name, as in "2 1907 survey".
+fn could_end_a_number(word: Str) -> Bool {
+  plain = unicode.nfkc(word).replace("\u{2044}", "/")  // This spells ½ as 1/2.
+  plain.starts_with("%")
+    or plain.starts_with("/")
+    or (Fraction.parse(plain) is not none and not plain.bytes.all(byte => byte.is_digit()))
 }
 
 // Returns a number for each square of the bay.
