@@ -106,6 +106,11 @@ test "a wrong account is refused" {
     == "there's no account with a weight above zero"
 }
 
+test "a Greek name is the same name in capitals" {
+  expect complaint("The log", "Ο ΣΦΟΥΓΓΑΡΑΣ #2")
+    == `line 10: there's already an account named "Ο ΣΦΟΥΓΓΑΡΑΣ #2"`
+}
+
 test "the rest of a weight isn't taken for the start of a name" {
   expect complaint("1 The log", "50 % The log")
     == `line 10: a weight has no spaces, and a name can't begin with "%"`
