@@ -111,6 +111,36 @@ test "a Greek name is the same name in capitals" {
     == `line 10: there's already an account named "Ο ΣΦΟΥΓΓΑΡΑΣ #2"`
 }
 
+// Parts of a name, as people write them in each case.
+table Letters | small: Str | capital: Str {
+  plain       | "ρ"        | "Ρ"
+  final_sigma | "ς"        | "Σ"
+  accented    | "έ"        | "Ε"
+  initial     | "ό"        | "Ό"
+  typed_apart | "η\u{301}" | "Η"
+  two_vowels  | "άι"       | "ΑΪ"
+  two_marks   | "ΰ"        | "Ϋ"
+  polytonic   | "ὧ"        | "Ω"
+  latin       | "e"        | "E"
+  french      | "é"        | "É"
+}
+
+type Name = List<Letters> where 1 <= it.size <= 3
+
+test "two accounts clash just when their names have the same letters" (one: Name, other: Name) {
+  for second in [one, other] {
+    small = one.map(letters => letters.small).join("")
+    capital = second.map(letters => letters.capital).join("")
+    expected = if second == one {
+      "line 13: there's already an account named \"{capital}\""
+    } else {
+      "none"
+    }
+
+    expect complaint("The log", "{small}\n1 1\n1 1\naccount 1 {capital}") == expected
+  }
+}
+
 test "the rest of a weight isn't taken for the start of a name" {
   expect complaint("1 The log", "50 % The log")
     == `line 10: a weight has no spaces, and a name can't begin with "%"`
