@@ -25,6 +25,6 @@
 - "Dive next" names the open square where a single dive is likeliest to succeed.
 - Accounts are listed likeliest first, and those that tie keep the order of the file.
 - An account may have a weight of zero, as long as one doesn't. Each has to give some square a chance.
-- Two accounts can't have the same name, even in different case.
+- Two accounts can't have the same name, even in different case. Greek accents are ignored in this, since capitals drop them.
 - An account's name can't begin with `%` or `/`, or with a word that's a fraction, a decimal or a percentage. So `account 30 % Log` and `account 1 1/2 Log` are refused, and not read with the wrong weight.
 - Percentages are rounded to a tenth, with halves going up. One that would round to 0 or 100 is shown as `<0.1%` or `>99.9%`.

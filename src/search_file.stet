@@ -143,7 +143,7 @@ fn parse_accounts(entries: [Entry], bay: Grid) -> (List<Account>, Odds) {
     }
 
     name = entry.words[1..].join(" ")
-    if not names.add(unicode.name_key(name)) {
+    if not names.add(name_key(name)) {
       fail mistake(entry.line, "there's already an account named \"{name}\"")
     }
 
@@ -155,6 +155,18 @@ fn parse_accounts(entries: [Entry], bay: Grid) -> (List<Account>, Odds) {
   shares = Odds.of_weights(weights)
     else fail Mistake { line: none, message: "there's no account with a weight above zero" }
   (accounts, shares)
+}
+
+// Greek drops its accents in capitals, so to ignore case is to ignore those too.
+fn name_key(name: Str) -> Text {
+  var key = "", follows_greek = false
+  for c in unicode.nfd(unicode.name_key(name)).chars {
+    if follows_greek and unicode.category(c) is :nonspacing_mark { continue }
+    follows_greek = unicode.script(c) is :greek
+    key.push_char(c)
+  }
+
+  key
 }
 
 // This is so of the second word in "30 %", "1 / 2", "1 1/2" or "1 ½". A whole number is taken to
