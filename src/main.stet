@@ -109,6 +109,12 @@ fn complain(exit_code: u8, message: Str) -> u8 {
 }
 
 fn main() -> u8 {
+  // Dives are saved once at most, and only the ones that an `empty` command names.
+  claim enter_empty_dives.calls.size <= 1
+  claim before enter_empty_dives(_, names) {
+    any cli.read<Options> returned given { given.command is :empty(_, typed) and typed == names }
+  }
+
   options = cli.read<Options>("dive") catch e { return cli.report(e) }
   match options.command {
     :show(file) => show(file)
