@@ -150,6 +150,8 @@ pub fn Prospects.next_square(self) -> Size? {
     == (@dives_left == 0 or every square in 0..@closed.size { not @has_hope(square, 0) })
   claim if result is some(next) { @is_best_dive(next) }
   claim if result is some(next) and @best_plan() returns plan { plan[next] > 0 }
+  claim never panics except [fraction.divide_exactly, "deep recursion"]
+  claim terminates
 
   Prospects { ..self, dives_left: min(@dives_left, 1) }.best_plan().find(1)
 }
@@ -158,6 +160,8 @@ pub fn Prospects.next_square(self) -> Size? {
 pub fn Prospects.chance_in(self, square: Size, dives: Size) -> Fraction {
   require square < @closed.size, dives <= @dives_left
   claim result.top.value() == @found(square, dives) and result.bottom.value() == @denominator()
+  claim never panics except ["deep recursion"]
+  claim terminates
 
   Fraction(@count_found(square, dives), @squares.whole.mul(@sight.scale.pow(@dives_left)))
 }
@@ -166,6 +170,8 @@ pub fn Prospects.chance_in(self, square: Size, dives: Size) -> Fraction {
 pub fn Prospects.chance_of(self, plan: [Size]) -> Fraction {
   require plan.size == @closed.size, plan.all(dives => dives <= @dives_left)
   claim result.top.value() == @success(plan) and result.bottom.value() == @denominator()
+  claim never panics except ["deep recursion"]
+  claim terminates
 
   found = List.filled_by(plan.size, square => @count_found(square, plan[square]))
   Fraction(odds.total(found), @squares.whole.mul(@sight.scale.pow(@dives_left)))
@@ -177,6 +183,12 @@ fn Prospects.count_found(self, square: Size, dives: Size) -> Nat {
 
   if dives == 0 { return Nat.zero() }  // This is most squares, and saves their two powers.
   missed = @sight.all_miss(square, dives, @dives_left)
+  proof missing_is_at_most_certain(
+    @sight.misses[square].value(),
+    @sight.scale.value(),
+    dives,
+    @dives_left,
+  )
   seen = @sight.scale.pow(@dives_left).checked_sub(missed) else panic("no chance is over one")
   @squares.parts[square].mul(seen)
 }

@@ -16,6 +16,17 @@ proof fn one_more_miss(miss: Int, scale: Int, dives: Int, most: Int) {
   claim all_miss(miss, scale, dives, most) >= 0
 }
 
+proof fn missing_is_at_most_certain(miss: Int, scale: Int, dives: Int, most: Int) {
+  require 0 <= miss <= scale, scale > 0, 0 <= dives <= most
+  decreases dives
+  claim all_miss(miss, scale, dives, most) <= big.power(scale, most)
+
+  if dives > 0 {
+    one_more_miss(miss, scale, dives - 1, most)
+    missing_is_at_most_certain(miss, scale, dives - 1, most)
+  }
+}
+
 proof fn gain_shrinks(given: Prospects, square: Int, dives: Int) {
   require 0 <= square < given.closed.size, 0 <= dives < given.dives_left
   claim given.gain(square, dives + 1) * given.sight.scale.value()
