@@ -4,10 +4,17 @@ import ./fraction { Fraction }
 import ./grid { Grid }
 import ./search { Outlook, Search }
 
+const none_left = "No dives are left.\n"
+const no_hope = "No dive in an open square could find the wreck.\n"
+
 pub fn write(entered: Search, outlook: Outlook) -> Text {
   // The line that the expedition acts on names the square that was chosen.
   claim if outlook.prospects.next_square() is some(next) {
     result.ends_with("\nDive next at {entered.bay.name(next)}.\n")
+  }
+
+  claim if outlook.prospects.next_square() is none {
+    result.ends_with(if outlook.prospects.dives_left == 0 { none_left } else { no_hope })
   }
 
   [
@@ -77,9 +84,13 @@ fn allocation(bay: Grid, outlook: Outlook) -> Text {
     result.ends_with("\nDive next at {bay.name(next)}.\n")
   }
 
+  claim if outlook.prospects.next_square() is none {
+    result == if outlook.prospects.dives_left == 0 { none_left } else { no_hope }
+  }
+
   prospects = outlook.prospects
-  if prospects.dives_left == 0 { return "No dives are left.\n" }
-  next = prospects.next_square() else return "No dive in an open square could find the wreck.\n"
+  if prospects.dives_left == 0 { return none_left }
+  next = prospects.next_square() else return no_hope
 
   var lines: List<List<Text>> = [["Plan", "Dives", "Success", "Exactly"]]
   for square, dives in outlook.plan {
