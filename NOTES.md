@@ -7,6 +7,7 @@
 - **Must every remaining dive be allocated?** We leave a dive unassigned when it would have no chance in any open square.
 - **Are repeated dives independent?** We assume so: each dive in a square has the same chance, and no dive reports a wreck that isn't there.
 - **Can an account's name begin with a whole number?** We say yes, for `account 2 1907 survey`. So `account 1 000 Log` has a weight of 1. The alternative is to refuse both.
+- **Should there be a limit on dives?** We set none, since the spec gives none. So after a slip such as `dives 1000000000`, a command runs until it's stopped. An `empty` that's stopped then has saved nothing, but until then others wait for the file. The alternative is to refuse more than, say, 1,000.
 
 ## Rules that must always hold
 1. The map totals exactly one, and so do the standings of the accounts.

@@ -40,7 +40,7 @@ The last command prints:
 
     Dive next at B2.
 
-A square's "Success" is the chance that its planned dives find the wreck. Percentages are rounded, but 0% and 100% are always exact.
+A square's "Success" is the chance that its planned dives find the wreck. Percentages are rounded, so only the fractions are sure to total one, but 0% and 100% are always exact.
 
 ## The search file
 A search is one text file, in UTF-8, that you write in any editor:
@@ -70,7 +70,7 @@ A search is one text file, in UTF-8, that you write in any editor:
 
 The exit code is 1 for a mistake in the search, 2 for a wrong command line or a file that can't be read or saved, and 3 if the report couldn't be written.
 
-There's no limit on size. A bay of 10,000 squares with 1,000 dives left takes about 0.2 s. Exact fractions grow with each dive, so planning 100,000 dives takes seconds even in a small bay, and millions are impractical.
+There's no limit on size. A bay of 10,000 squares with 1,000 dives left takes about 0.2 s if its detection is in percentages. With hundreds of different denominators it takes 15 s and 1.7 GB, or 0.4 s with 8 dives left. Exact fractions grow with each dive, so planning 100,000 dives takes seconds even in a small bay, and millions are impractical.
 
 ## What's proved
 These hold for any search, once its file has been read and before its report is printed.
@@ -88,15 +88,15 @@ The plan:
 - A tie goes to the first square in reading order.
 - The square for "Dive next" is open, and is in the plan. No single dive in another open square is likelier to succeed, and none in an earlier one is as likely. There's no such square just when no dive is left, or none in an open square could find the wreck.
 
-Updating the odds and allocating the dives come to an end and don't crash, apart from the limits in the last section.
+Updating the odds, allocating the dives, working out their chances and choosing the next one all come to an end and don't crash, apart from the limits in the last section.
 
-Parts of the report are proved too. It ends by naming the square that was chosen for "Dive next". The ranking of the accounts has each once, likeliest first, with ties in the file's order. A chance is rounded to the nearest tenth of a percent, with halves going up, and is written as 0% or 100% just when that's exact.
+Parts of the report are proved too. It ends by naming the square that was chosen for "Dive next", or by saying why there's none. The ranking of the accounts has each once, likeliest first, with ties in the file's order. A chance is rounded to the nearest tenth of a percent, with halves going up, and is written as 0% or 100% just when that's exact.
 
 As for the file, only `empty` changes one, in a single update, and what it saves begins with all that the file held. The text that it builds can be read as a search, and its report is the one for that text.
 
 ## What's only tested
 - **Reading the file,** including its numbers and the names of squares. The proofs start from the search that was read.
-- **The rest of the report:** which number is printed where, how its digits are written, the marks on the map, and that fractions are in lowest terms. Whole reports are compared, character for character, with a slow model that tries every allocation. The generated searches have bays of many shapes, every way to write a number, ties and contradictions. One of 10,400 squares is compared with Python's fractions.
+- **The rest of the report:** which number is printed where, how its digits are written, how a square's name is spelled (even after "Dive next"), the marks on the map, and that fractions are in lowest terms. Whole reports are compared, character for character, with a slow model that tries every allocation. The generated searches have bays of many shapes, every way to write a number, ties and contradictions. One of 10,400 squares is compared with Python's fractions.
 - **That the saved file is the same search with just the new dives,** and that a refusal leaves the file as it was. This is tried on generated files, with different layouts and line endings.
 - **That `empty` saves all of its dives or none,** under simulated kills, power cuts and disk failures, and with commands that run at the same time.
 
