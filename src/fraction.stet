@@ -40,6 +40,10 @@ pub fn Fraction.is_at_most_one(self) -> Bool {
   @top.compare(@bottom) <= 0
 }
 
+pub fn Fraction.is_below(self, other: Fraction) -> Bool {
+  @top.mul(other.bottom).compare(other.top.mul(@bottom)) < 0
+}
+
 // Divides where the caller knows that nothing is left over, and panics if something is.
 pub fn divide_exactly(number: Nat, divisor: Nat) -> Nat {
   claim divisor.value() > 0 and result.value() * divisor.value() == number.value()
@@ -49,7 +53,7 @@ pub fn divide_exactly(number: Nat, divisor: Nat) -> Nat {
   division.quotient
 }
 
-fn Fraction.reduced(self) -> Fraction {
+pub fn Fraction.reduced(self) -> Fraction {
   claim result.top.value() * @bottom.value() == @top.value() * result.bottom.value()
 
   divisor = @top.gcd(@bottom)

@@ -1,6 +1,7 @@
 // Reads the text file in which the expedition enters its search. README.md has the format.
 import unicode
 import ./detection { Detection }
+import ./dive { Dive, Part }
 import ./fraction { Fraction }
 import ./grid { Grid }
 import ./odds { Odds }
@@ -33,7 +34,7 @@ const line_ends: List<Text> = [
   "\u{2029}",
 ]
 
-fn mistake(line: Int, take message: Text) -> Mistake { Mistake { line, message } }
+fn mistake(line: Int?, take message: Text) -> Mistake { Mistake { line, message } }
 
 pub fn parse(text: Str) -> Search {
   entries = split_entries(text)
@@ -121,8 +122,7 @@ fn parse_detection(entry: Entry) -> (Grid, Detection) {
   bay = Grid { columns: entry.rows[0].words.size, rows: entry.rows.size }
   chances = parse_rows(entry, bay)
   if chances.find_where(chance => not chance.is_at_most_one()) is some(square) {
-    line = entry.rows[square / bay.columns].line
-    fail mistake(line, "the chance for {bay.name(square)} is over 1; for a percentage, add %")
+    fail over_one(entry.rows[square / bay.columns].line, bay, square)
   }
 
   (bay, Detection(chances))
@@ -200,7 +200,7 @@ fn parse_rows(entry: Entry, bay: Grid) -> List<Fraction> {
   numbers
 }
 
-fn parse_number(line: Int, word: Str) -> Fraction {
+fn parse_number(line: Int?, word: Str) -> Fraction {
   Fraction.parse(word)
     else fail mistake(line, "\"{word}\" isn't a number such as 3, 3/4, 0.75 or 75%")
 }
@@ -218,6 +218,29 @@ fn parse_squares(entries: [Entry], keyword: Str, bay: Grid) -> List<Size> {
   }
 
   squares
+}
+
+// Reads a word such as "B2" or "b1@25%+B2". A mistake quotes all of it.
+pub fn parse_dive(line: Int?, word: Str, bay: Grid) -> Dive {
+  parts = word.split('+').map(text => parse_part(line, text, bay)) catch e {
+    quoted = "\"{word}\""
+    fail if e.message.contains(quoted) { e } else { mistake(line, "in {quoted}, {e.message}") }
+  }
+
+  Dive.of_parts(parts) else fail mistake(line, "\"{word}\" names a square twice")
+}
+
+fn parse_part(line: Int?, text: Str, bay: Grid) -> Part {
+  (name, after) = text.cut('@')
+  square = parse_square(line, name, bay)
+  number = after else return Part { square }
+  chance = parse_number(line, number).reduced()
+  if not chance.is_at_most_one() { fail over_one(line, bay, square) }
+  Part { square, chance }
+}
+
+fn over_one(line: Int?, bay: Grid, square: Size) -> Mistake {
+  mistake(line, "the chance for {bay.name(square)} is over 1; for a percentage, add %")
 }
 
 pub fn parse_square(line: Int?, name: Str, bay: Grid) -> Size {

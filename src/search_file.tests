@@ -180,6 +180,31 @@ test "a wrong square is refused" {
   expect complaint("b1", "") == `line 13: "closed" needs a square, as in "closed A1"`
 }
 
+fn dive_complaint(word: Str) -> Text {
+  _ = parse_dive(none, word, Grid { columns: 2, rows: 2 }) catch e { return "{e}" }
+  "none"
+}
+
+test dive_complaint {
+  "c1"        => `"c1" isn't a square from A1 to B2`
+  "a1+c1@0"   => `in "a1+c1@0", "c1" isn't a square from A1 to B2`
+  "A1+Β2"     => `in "A1+Β2", "Β2" isn't a square from A1 to B2, in Latin letters`
+  "a1+"       => `in "a1+", "" isn't a square from A1 to B2`
+  "a1@0,5"    => `in "a1@0,5", "0,5" isn't a number such as 3, 3/4, 0.75 or 75%`
+  "A1+b1@30"  => `in "A1+b1@30", the chance for B1 is over 1; for a percentage, add %`
+  "B2+b2@1/2" => `"B2+b2@1/2" names a square twice`
+}
+
+test "every kind of wrong dive is refused, and quoted whole" {
+  twice = "A1+A1 a1+B1+A01 A1@0+A1@0"
+  empty_part = "+ +A1 A1++B1 A1@1+ @ @1 A1+@1"
+  bad_chance = "A1@ A1@+B1 A1@. A1@% A1@-1 A1@+1 A1@1/0 A1@½ A1@1@1 A1@@1 A1@B1 A1@1#"
+  too_high = "A1@2 A1@100.1% A1@4/3 A1@1.00000000000000000000000001"
+  for word in each(twice, empty_part, bad_chance, too_high).words() {
+    expect dive_complaint(word).contains("\"{word}\"")
+  }
+}
+
 test "a damaged file is read or refused, and never panics" (position: u16, new_char: Char?) {
   var chars = valid.char_list()
   at = Int(position) % chars.size

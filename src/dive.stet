@@ -1,0 +1,48 @@
+// A dive as it really went: the squares that it crossed, and how well it could see in each.
+import ./fraction { Fraction }
+import ./grid { Grid }
+
+// `chance` is that of spotting a wreck in this square. With none, the square's detection applies.
+pub data Part { square: Size, chance: Fraction? = none }
+  where if chance is some(own) { own.is_at_most_one() } else { true }
+
+pub type Dive { pub readonly parts: List<Part> }
+  // The parts are in reading order, and no square is in two of them.
+  claim every at in 1..@parts.size { @parts[at - 1].square < @parts[at].square }
+
+// Takes the parts in any order. Returns none if two of them are in the same square.
+pub fn Dive.of_parts(parts: [Part]) -> Dive? {
+  claim if result is some(made) { is_permutation(made.parts, parts) }
+
+  sorted = parts.sorted_by(part => part.square)
+  for at in 1..sorted.size {
+    if sorted[at - 1].square == sorted[at].square { return none }
+  }
+
+  Dive { parts: sorted }
+}
+
+// Writes the dive as it's listed and saved, such as "B1@1/4+B2".
+pub fn Dive.text(self, bay: Grid) -> Text { @parts.map(part => part.text(bay)).join("+") }
+
+fn Part.text(self, bay: Grid) -> Text {
+  name = bay.name(@square)
+  if @chance is some(own) { "{name}@{own.exact_text()}" } else { name }
+}
+
+// Dives are sorted part by part, and one that runs out of parts comes first.
+pub fn Dive.is_before(self, other: Dive) -> Bool {
+  for at in 0..min(@parts.size, other.parts.size) {
+    if @parts[at].is_before(other.parts[at]) { return true }
+    if other.parts[at].is_before(@parts[at]) { return false }
+  }
+
+  @parts.size < other.parts.size
+}
+
+fn Part.is_before(self, other: Part) -> Bool {
+  if @square != other.square { return @square < other.square }
+  theirs = other.chance else return false
+  own = @chance else return true
+  own.is_below(theirs)
+}
