@@ -22,6 +22,8 @@ pub fn Dive.of_parts(parts: [Part]) -> Dive? {
   Dive { parts: sorted }
 }
 
+pub fn parts_of(dives: [Dive]) -> List<Part> { dives.flat_map(each => each.parts) }
+
 // Writes the dive as it's listed and saved, such as "B1@1/4+B2".
 pub fn Dive.text(self, bay: Grid) -> Text { @parts.map(part => part.text(bay)).join("+") }
 

@@ -13,6 +13,8 @@ pub fn Fraction.new(take top: Nat, take bottom: Nat) -> Fraction {
   Fraction { top, bottom }
 }
 
+pub fn Fraction.one() -> Fraction { Fraction(Nat.from_u64(1), Nat.from_u64(1)) }
+
 // Reads "3", "3/4", "0.75" or "75%". Returns none for anything else, and for a bottom of zero.
 pub fn Fraction.parse(text: Str) -> Fraction? {
   if text.strip_suffix("%") is some(number) {
@@ -42,6 +44,17 @@ pub fn Fraction.is_at_most_one(self) -> Bool {
 
 pub fn Fraction.is_below(self, other: Fraction) -> Bool {
   @top.mul(other.bottom).compare(other.top.mul(@bottom)) < 0
+}
+
+pub fn Fraction.times(self, other: Fraction) -> Fraction {
+  Fraction(@top.mul(other.top), @bottom.mul(other.bottom))
+}
+
+// Returns one minus this chance.
+pub fn Fraction.complement(self) -> Fraction {
+  require @is_at_most_one()
+
+  Fraction(@bottom.checked_sub(@top) else panic("no chance is over one"), @bottom)
 }
 
 // Divides where the caller knows that nothing is left over, and panics if something is.
