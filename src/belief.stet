@@ -1,6 +1,6 @@
 // What the expedition should believe after its empty dives, by Bayes' rule.
 import big { Nat }
-import ./detection { Detection }
+import ./coverage { Coverage }
 import ./fraction { Fraction }
 import ./odds { Odds }
 
@@ -58,84 +58,50 @@ fn Prior.square_total(self, square: Size) -> Nat {
 // Where the wreck is, and which account is the true one.
 pub data Belief { squares: Odds, accounts: Odds }
 
-// Returns how many of the dives were in each square.
-pub fn tally(dives: [Size], square_count: Size) -> List<Size> {
-  require dives.all(square => square < square_count)
-  claim result.size == square_count
-  claim every square, count in result { count == dives.count_of(square) }
-
-  var counts = List.filled(square_count, Size(0))
-  for dived in dives { counts[dived] += 1 }
-
-  counts
-}
-
-// `empty[square]` is the number of empty dives there. Returns none if they rule out every square.
-pub fn after_dives(prior: Prior, sight: Detection, empty: [Size]) -> Belief? {
-  require sight.misses.size == prior.square_count, empty.size == prior.square_count
+// Returns none if the dives rule out every square.
+pub fn after_dives(prior: Prior, covered: Coverage) -> Belief? {
+  require covered.misses.size == prior.square_count
 
   // Bayes' rule: each chance is in proportion to what it was before, times the chance that the
   // dives would all have come up empty.
   claim if result is some(belief) {
-    belief.squares.parts.size == empty.size and every square, part in belief.squares.parts {
-      part.value() == prior.of_square(square) * likelihood(sight, empty, square)
+    belief.squares.parts.size == prior.square_count and every square, part in belief.squares.parts {
+      part.value() == prior.of_square(square) * covered.misses[square].value()
     }
   }
 
   claim if result is some(belief) {
     belief.accounts.parts.size == prior.rows.size and every account, row in prior.rows {
       belief.accounts.parts[account].value() == range_list(0, row.size)
-        .sum(square => row[square].value() * likelihood(sight, empty, square))
+        .sum(square => row[square].value() * covered.misses[square].value())
     }
   }
 
-  // No square loses its last chance unless a dive there was certain to see the wreck.
+  // No square loses its last chance unless the dives were certain to see the wreck there.
   claim if result is some(belief) {
     every square, part in belief.squares.parts {
-      (part.value() == 0) == is_ruled_out(prior, sight, empty, square)
+      (part.value() == 0) == is_ruled_out(prior, covered, square)
     }
   }
 
   claim (result is none)
-    == every square in 0..empty.size { is_ruled_out(prior, sight, empty, square) }
+    == every square in 0..prior.square_count { is_ruled_out(prior, covered, square) }
 
-  most = empty.max() else 0
-  likelihoods = List.filled_by(empty.size, square => sight.all_miss(square, empty[square], most))
+  misses = covered.misses
   squares = try Odds.of_parts(
-    List.filled_by(empty.size, square => prior.square_total(square).mul(likelihoods[square]))
+    List.filled_by(misses.size, square => prior.square_total(square).mul(misses[square]))
   )
-  totals = prior.rows.map(row => weighted_total(row, likelihoods))
-
-  // This step isn't needed, but without it the claim about the accounts takes a long search.
-  prove every account, row in prior.rows {
-    totals[account].value() == range_list(0, row.size)
-      .sum(square => row[square].value() * likelihood(sight, empty, square))
-  } by {
-    sum_same(
-      range_list(0, row.size),
-      square => row[square].value() * likelihoods[square].value(),
-      square => row[square].value() * likelihood(sight, empty, square),
-    )
-  }
+  totals = prior.rows.map(row => weighted_total(row, misses))
 
   // Some square has a chance, so some account has too, and the panic below can't happen.
-  prove any square in 0..empty.size {
-    prior.of_square(square) > 0 and likelihoods[square].value() > 0
-  }
+  prove any square in 0..misses.size { prior.of_square(square) > 0 and misses[square].value() > 0 }
 
   accounts = Odds.of_parts(totals) else panic("a square that has a chance got it from some account")
   Belief { squares, accounts }
 }
 
-// The chance of these empty dives if the wreck is in this square, times a scale that all share.
-pub spec fn likelihood(sight: Detection, empty: [Size], square: Int) -> Int {
-  if not (0 <= square < empty.size and square < sight.misses.size) { return 0 }
-  most = empty.max() else 0
-  detection.all_miss(sight.misses[square].value(), sight.scale.value(), empty[square], most)
-}
-
-pub spec fn is_ruled_out(prior: Prior, sight: Detection, empty: [Size], square: Int) -> Bool {
-  prior.of_square(square) == 0 or (sight.is_certain(square) and empty.get(square) is some(1..))
+pub spec fn is_ruled_out(prior: Prior, covered: Coverage, square: Int) -> Bool {
+  prior.of_square(square) == 0 or covered.is_certain(square)
 }
 
 fn weighted_total(numbers: [Nat], weights: [Nat]) -> Nat {
@@ -146,10 +112,4 @@ fn weighted_total(numbers: [Nat], weights: [Nat]) -> Nat {
     == every at, number in numbers { number.value() == 0 or weights[at].value() == 0 }
 
   odds.total(List.filled_by(numbers.size, at => numbers[at].mul(weights[at])))
-}
-
-// `after_dives` sees the dives only through their tally, so their order can't change the odds.
-pub proof fn order_is_ignored(dives: [Size], shuffled: [Size], square_count: Size) {
-  require is_permutation(dives, shuffled), every square in dives { square < square_count }
-  claim tally(dives, square_count) == tally(shuffled, square_count)
 }

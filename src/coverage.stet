@@ -48,6 +48,10 @@ fn Coverage.of_visits(sight: Detection, visits: [Visits]) -> Coverage {
   Coverage { misses, scale: sight.scale.pow(most).mul(others.bottom) }
 }
 
+pub spec fn Coverage.is_certain(self, square: Int) -> Bool {
+  0 <= square < @misses.size and @misses[square].value() == 0
+}
+
 // Returns the chance that the dives would have spotted the wreck if it lay in this square.
 pub fn Coverage.of_square(self, square: Size) -> Fraction {
   require square < @misses.size

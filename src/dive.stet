@@ -1,10 +1,16 @@
 // A dive as it really went: the squares that it crossed, and how well it could see in each.
+import ./detection { Detection }
 import ./fraction { Fraction }
 import ./grid { Grid }
 
 // `chance` is that of spotting a wreck in this square. With none, the square's detection applies.
 pub data Part { square: Size, chance: Fraction? = none }
   where if chance is some(own) { own.is_at_most_one() } else { true }
+
+pub spec fn Part.is_certain(self, sight: Detection) -> Bool {
+  own = @chance else return sight.is_certain(@square)
+  own.top.value() == own.bottom.value()
+}
 
 pub type Dive { pub readonly parts: List<Part> }
   // The parts are in reading order, and no square is in two of them.

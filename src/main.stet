@@ -2,6 +2,7 @@
 import cli
 import io
 import system
+import ./dive
 import ./report
 import ./search { Contradiction }
 import ./search_file { Mistake }
@@ -10,13 +11,15 @@ import ./search_file { Mistake }
 claim never uses files except [files.read, enter_empty_dives]
 
 // Keeps exact odds for a wreck's location, and allocates the remaining dives.
+// A dive is one word: a square, or several joined by +, as in B2, B2@30% or B1@1/4+B2+C1@0.1.
+// After @ comes that dive's chance of spotting the wreck there, in place of the square's detection.
 data Options { command: Command }
 
 type Command =
-  | show(file: cli.File)                     // print the map, the accounts' standing and the plan
-  | empty(file: cli.File, squares: Squares)  // save an empty dive in each square, and then show
+  | show(file: cli.File)                 // print the map, the accounts' standing and the plan
+  | empty(file: cli.File, dives: Dives)  // save these empty dives, and then show
 
-type Squares = List<Text> where it.size > 0
+type Dives = List<Text> where it.size > 0
 
 Options is cli.Cli { command as "COMMAND" }
 
@@ -47,7 +50,7 @@ fn show(file: cli.File) -> u8 {
 // A search file with more dives in it, and what to print once it's saved.
 data Update { contents: Text, report: Text, warnings: List<Text> }
 
-fn add_dives(contents: Str, names: [Text]) -> Update {
+fn add_dives(contents: Str, words: [Text]) -> Update {
   claim if succeeds { result.contents.starts_with(contents) }
 
   // What's saved can be shown, and the report is the one that `show` then prints.
@@ -57,19 +60,19 @@ fn add_dives(contents: Str, names: [Text]) -> Update {
   }
 
   before = search_file.parse(contents)
-  squares = names.map(name => search_file.parse_square(none, name, before.bay))
-  longer = search_file.with_empty_dives(contents, before.bay, squares)
+  dives = words.map(word => search_file.parse_dive(none, word, before.bay))
+  longer = search_file.with_empty_dives(contents, before.bay, dives)
 
   // The report comes from the new text, so a file that `show` would refuse is never saved.
   after = search_file.parse(longer)
-  warnings = squares
-    .filter(square => after.closed.has(square))
-    .map(square => "{after.bay.name(square)} is closed, but its dive was saved")
+  warnings = dive.parts_of(dives)
+    .filter(part => after.closed.has(part.square))
+    .map(part => "{after.bay.name(part.square)} is closed, but its dive was saved")
   Update { contents: longer, report: report.write(after, after.outlook()), warnings }
 }
 
 // Entering a dive twice would skew the odds, so each failure says whether the dives were saved.
-fn enter_empty_dives(file: cli.File, names: [Text]) -> u8 {
+fn enter_empty_dives(file: cli.File, words: [Text]) -> u8 {
   // All of the dives go into one update, and the file is changed in no other way.
   claim io.update.calls.size <= 1
   claim never uses files except [io.update]
@@ -81,7 +84,7 @@ fn enter_empty_dives(file: cli.File, names: [Text]) -> u8 {
     claim if succeeds { saved is some(had) and result.starts_with(had) }
 
     bytes = saved else fail io.error(path, :missing)
-    next = add_dives(bytes.utf8() else fail io.error(path, :not_utf8), names)
+    next = add_dives(bytes.utf8() else fail io.error(path, :not_utf8), words)
     update = next
     next.contents.into_bytes()
   }) catch e {
@@ -111,13 +114,13 @@ fn complain(exit_code: u8, message: Str) -> u8 {
 fn main() -> u8 {
   // Dives are saved once at most, and only the ones that an `empty` command names.
   claim enter_empty_dives.calls.size <= 1
-  claim before enter_empty_dives(_, names) {
-    any cli.read<Options> returned given { given.command is :empty(_, typed) and typed == names }
+  claim before enter_empty_dives(_, words) {
+    any cli.read<Options> returned given { given.command is :empty(_, typed) and typed == words }
   }
 
   options = cli.read<Options>("dive") catch e { return cli.report(e) }
   match options.command {
     :show(file) => show(file)
-    :empty(file, squares) => enter_empty_dives(file, squares)
+    :empty(file, words) => enter_empty_dives(file, words)
   }
 }

@@ -97,6 +97,31 @@ test "a dive in a closed square counts, with a warning" with scenarios {
   })
 }
 
+test "each closed square of each new dive gets a warning" with scenarios {
+  with_bay(() => {
+    write_file("bay", "{bay}closed B1 C1\nempty B1+C1\n")
+    warnings = ["B1", "C1", "C1"].map(name => "dive: {name} is closed, but its dive was saved\n")
+    expect run_command("empty bay c1+a1@30%+b1 C1@0").stderr == warnings.join("")
+  })
+}
+
+test "a plain part follows later edits of the detection, and an entered chance doesn't"
+    with scenarios {
+  with_bay(() => {
+    expect run_command("empty bay b1@50% b1").stdout.contains("1  2/3  1/3  0\n")
+    saved = "{bay}empty B1@1/2 B1\n"
+    expect read_file("bay") == saved
+    write_file("bay", saved.replace("1 1/2 1", "1 3/4 1"))
+    expect run_command("show bay").stdout.contains("1  4/5  1/5  0\n")
+  })
+}
+
+test "the help shows how a dive is written" with scenarios {
+  with_bay(() => {
+    expect run_command("--help").stdout.contains("B1@1/4+B2+C1@0.1")
+  })
+}
+
 test "if one dive is refused, none is saved" with scenarios {
   with_bay(() => {
     expect run_command("empty bay A1 D1")

@@ -18,7 +18,7 @@ pub fn write(entered: Search, outlook: Outlook) -> Text {
   }
 
   [
-    dives_so_far(entered, outlook),
+    dives_so_far(entered),
     rounded_map(entered.bay, outlook),
     exact_map(entered.bay, outlook),
     standings(entered, outlook),
@@ -26,18 +26,17 @@ pub fn write(entered: Search, outlook: Outlook) -> Text {
   ].join("\n")
 }
 
-// This lists squares in reading order, so that the order of the dives leaves no trace in a report.
-fn dives_so_far(entered: Search, outlook: Outlook) -> Text {
-  var dived = List<Text>()
-  for square, count in outlook.empty {
-    name = entered.bay.name(square)
-    if count > 0 {
-      dived.push(if count == 1 { name } else { "{name} ({count} times)" })
-    }
-  }
+// This sorts the dives, so that their order leaves no trace in a report.
+fn dives_so_far(entered: Search) -> Text {
+  var sorted = copy entered.empty_dives
+  sorted.sort_with((one, other) => one.is_before(other))
+  words = sorted.map(made => made.text(entered.bay))
+  dived = words.chunks_by(word => word).map(alike => {
+    if alike.size == 1 { copy alike[0] } else { "{alike[0]} ({alike.size} times)" }
+  })
 
   places = if dived.is_empty() { "none yet" } else { dived.join(", ") }
-  "Empty dives: {places}\nDives left: {outlook.prospects.dives_left} of {entered.total_dives}\n"
+  "Empty dives: {places}\nDives left: {entered.dives_left()} of {entered.total_dives}\n"
 }
 
 fn rounded_map(bay: Grid, outlook: Outlook) -> Text {

@@ -61,3 +61,9 @@ test "a report says why dives aren't assigned" {
 test "an account's name can't send commands to the terminal" {
   expect not report_of("{two_squares}dives 1\naccount 1 \u{1b}[2J\n1 1").has('\u{1b}')
 }
+
+test "dives are listed in order, and those that read alike are counted together" {
+  expect report_of("{two_squares}dives 7\nempty B1 A1@.5 b1+a1 A1@0 A1 A1+B1 a1@50%").starts_with(
+    "Empty dives: A1, A1+B1 (2 times), A1@0, A1@1/2 (2 times), B1\nDives left: 0 of 7\n"
+  )
+}

@@ -1,6 +1,8 @@
 // All that the expedition has entered, and what follows from it.
 import ./belief { Belief, Prior }
+import ./coverage { Coverage }
 import ./detection { Detection }
+import ./dive { Dive }
 import ./fraction
 import ./grid { Grid }
 import ./odds { Odds }
@@ -15,7 +17,7 @@ pub data Search {
   accounts: List<Account>,
   weights: Odds,            // of the accounts, before any dive
   closed: List<Size>,       // squares that mustn't be dived
-  empty_dives: List<Size>,  // the square of each dive that found nothing
+  empty_dives: List<Dive>,  // each dive that found nothing
   total_dives: Size,        // those that have been made, and those that are left
 }
   where weights.parts.size == accounts.size
@@ -23,10 +25,10 @@ pub data Search {
     and sight.misses.size == bay.square_count()
     and accounts.all(account => account.spread.parts.size == sight.misses.size)
     and closed.all(square => square < sight.misses.size)
-    and empty_dives.all(square => square < sight.misses.size)
+    and empty_dives.all(made => made.parts.all(part => part.square < sight.misses.size))
 
-// Where the search stands, and what to do next. `empty` and `plan` count each square's dives.
-pub data Outlook { empty: List<Size>, belief: Belief, prospects: Prospects, plan: List<Size> }
+// Where the search stands, and what to do next. `plan` counts each square's dives.
+pub data Outlook { belief: Belief, prospects: Prospects, plan: List<Size> }
 
 // The dives have ruled out every square, so something that was entered is wrong.
 pub data Contradiction {}
@@ -76,24 +78,31 @@ pub fn Search.outlook(self) -> Outlook {
     }
   }
 
-  // The odds depend on how many dives each square has had, and not on which squares are closed.
-  claim if succeeds {
-    result.empty == belief.tally(@empty_dives, @bay.square_count())
-      and belief.after_dives(@prior(), @sight, result.empty) == result.belief
-  }
+  // The odds depend on the dives, and not on which squares are closed.
+  claim if succeeds { belief.after_dives(@prior(), @coverage()) == result.belief }
 
-  count = @bay.square_count()
-  empty = belief.tally(@empty_dives, count)
-  updated = belief.after_dives(@prior(), @sight, empty) else fail Contradiction {}
+  updated = belief.after_dives(@prior(), @coverage()) else fail Contradiction {}
   prospects = Prospects {
     squares: updated.squares,
     sight: @sight,
-    closed: belief.tally(@closed, count).map(mentions => mentions > 0),
-    dives_left: @total_dives - @empty_dives.size,
+    closed: @closed_map(),
+    dives_left: @dives_left(),
   }
 
-  Outlook { empty, belief: updated, plan: prospects.best_plan(), prospects }
+  Outlook { belief: updated, plan: prospects.best_plan(), prospects }
 }
+
+pub fn Search.dives_left(self) -> Size { @total_dives - @empty_dives.size }
+
+// Says of each square whether it's closed.
+pub fn Search.closed_map(self) -> List<Bool> {
+  var marks = List.filled(@bay.square_count(), false)
+  for square in @closed { marks[square] = true }
+
+  marks
+}
+
+pub fn Search.coverage(self) -> Coverage { Coverage(@sight, dive.parts_of(@empty_dives)) }
 
 // Some account that has weight gives this square a chance.
 pub spec fn Search.is_suspected(self, square: Int) -> Bool {
@@ -104,8 +113,9 @@ pub spec fn Search.is_suspected(self, square: Int) -> Bool {
 
 // Nobody puts the wreck here, or a dive here would have been certain to see it.
 pub spec fn Search.is_ruled_out(self, square: Int) -> Bool {
-  not @is_suspected(square)
-    or (@sight.is_certain(square) and any dived in @empty_dives { dived == square })
+  not @is_suspected(square) or any made in @empty_dives {
+    any part in made.parts { part.square == square and part.is_certain(@sight) }
+  }
 }
 
 // What was believed before any dive, from the weights and the accounts as they were entered.
@@ -138,6 +148,4 @@ pub proof fn order_and_closing_are_ignored(first: Search, second: Search) {
 
   // So one is refused just when the other is.
   claim every square: Size { first.is_ruled_out(square) == second.is_ruled_out(square) }
-
-  belief.order_is_ignored(first.empty_dives, second.empty_dives, first.sight.misses.size)
 }

@@ -41,8 +41,8 @@ pub fn parse(text: Str) -> Search {
   total_dives = parse_total_dives(only_entry(entries, "dives"))
   (bay, sight) = parse_detection(only_entry(entries, "detection"))
   (accounts, weights) = parse_accounts(entries, bay)
-  closed = parse_squares(entries, "closed", bay)
-  empty_dives = parse_squares(entries, "empty", bay)
+  closed = parse_words(entries, "closed", (line, word) => parse_square(line, word, bay))
+  empty_dives = parse_words(entries, "empty", (line, word) => parse_dive(line, word, bay))
   if empty_dives.size > total_dives {
     message =
       "the empty dives come to {empty_dives.size}, but the \"dives\" line allows {total_dives}"
@@ -52,14 +52,14 @@ pub fn parse(text: Str) -> Search {
   Search { bay, sight, accounts, weights, closed, empty_dives, total_dives }
 }
 
-// Returns the file with one more line, for an empty dive in each of these squares.
-pub fn with_empty_dives(text: Str, bay: Grid, squares: [Size]) -> Text {
+// Returns the file with one more line, for these empty dives.
+pub fn with_empty_dives(text: Str, bay: Grid, dives: [Dive]) -> Text {
   claim result.starts_with(text)
 
   newline = line_ends.first_where(end => text.contains(end)) else "\n"
   var longer = copy text
   if not text.ends_with("\n") and not text.ends_with(newline) { longer.add(newline) }
-  longer.add("empty {squares.map(square => bay.name(square)).join(" ")}{newline}")
+  longer.add("empty {dives.map(made => made.text(bay)).join(" ")}{newline}")
   longer
 }
 
@@ -205,19 +205,23 @@ fn parse_number(line: Int?, word: Str) -> Fraction {
     else fail mistake(line, "\"{word}\" isn't a number such as 3, 3/4, 0.75 or 75%")
 }
 
-// Returns the squares that are named on all the lines with this keyword.
-fn parse_squares(entries: [Entry], keyword: Str, bay: Grid) -> List<Size> {
-  var squares = List<Size>()
+// Reads each word of all the lines with this keyword. `parse_word` gets its line number too.
+fn parse_words<T>(
+  entries: [Entry],
+  keyword: Str,
+  parse_word: fn(Int, Str) -> T fails Mistake,
+) -> List<T> {
+  var items = List<T>()
   for entry in entries {
     if entry.keyword != keyword { continue }
     if entry.words.is_empty() {
       fail mistake(entry.line, "\"{keyword}\" needs a square, as in \"{keyword} A1\"")
     }
 
-    for name in entry.words { squares.push(parse_square(entry.line, name, bay)) }
+    for word in entry.words { items.push(parse_word(entry.line, word)) }
   }
 
-  squares
+  items
 }
 
 // Reads a word such as "B2" or "b1@25%+B2". A mistake quotes all of it.
@@ -243,7 +247,7 @@ fn over_one(line: Int?, bay: Grid, square: Size) -> Mistake {
   mistake(line, "the chance for {bay.name(square)} is over 1; for a percentage, add %")
 }
 
-pub fn parse_square(line: Int?, name: Str, bay: Grid) -> Size {
+fn parse_square(line: Int?, name: Str, bay: Grid) -> Size {
   if bay.find(name) is some(square) { return square }
 
   // The Greek capitals Α and Β look just like the Latin ones.

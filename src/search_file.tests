@@ -1,5 +1,5 @@
 import ./drawn { Case, Draw, Pick }
-import ./samples { odds_text }
+import ./samples { dives_of, odds_text }
 
 const valid = """
   dives 3  # by the permit
@@ -33,13 +33,14 @@ test "every part of a file is read" {
   expect read.accounts.map(account => account.name) == ["Ο σφουγγαράς #2", "The log"]
   expect read.accounts.map(account => odds_text(account.spread)) == ["1/4 0 1/2 1/4", "0 1 0 0"]
   expect odds_text(read.weights) == "3/4 1/4"
-  expect (read.closed, read.empty_dives, read.total_dives) == ([1], [0, 2, 0], 3)
+  expect (read.closed, read.empty_dives, read.total_dives)
+    == ([1], dives_of("A1 A2 A1", read.bay), 3)
 }
 
 test "a comment doesn't hide the line after it" {
   newline = each("\r", "\u{2028}")
   read = parse("{valid.replace("dives 3", "dives 4")} # Monday{newline}empty B2{newline}closed A1")
-  expect (read.closed, read.empty_dives) == ([1, 0], [0, 2, 0, 3])
+  expect (read.closed, read.empty_dives) == ([1, 0], dives_of("A1 A2 A1 B2", read.bay))
 }
 
 test "rows that end with a carriage return don't run together" {
@@ -60,7 +61,7 @@ test "each line end counts once in a mistake's line number" {
 }
 
 test "entries may come in any order" {
-  expect parse("empty A1\naccount 1 a\n1\ndetection\n0\ndives 1").empty_dives == [0]
+  expect parse("empty A1\naccount 1 a\n1\ndetection\n0\ndives 1").empty_dives == dives_of("A1")
 }
 
 test "a line that's out of place is refused" {
@@ -180,6 +181,12 @@ test "a wrong square is refused" {
   expect complaint("b1", "") == `line 13: "closed" needs a square, as in "closed A1"`
 }
 
+test "closed takes only plain squares, and a wrong dive names its line" {
+  word = each("A1+B1", "B1@1")
+  expect complaint("b1", word) == "line 13: \"{word}\" isn't a square from A1 to B2"
+  expect complaint("A2", "A2+a2") == `line 14: "A2+a2" names a square twice`
+}
+
 fn dive_complaint(word: Str) -> Text {
   _ = parse_dive(none, word, Grid { columns: 2, rows: 2 }) catch e { return "{e}" }
   "none"
@@ -214,9 +221,10 @@ test "a damaged file is read or refused, and never panics" (position: u16, new_c
 
 test "empty dives are added on a line of their own, which ends as the others do" {
   bay = Grid { columns: 2, rows: 2 }
-  expect with_empty_dives(each("a\n# b", "a\n# b\n"), bay, [3, 0]) == "a\n# b\nempty B2 A1\n"
-  expect with_empty_dives("a\r\nb", bay, [1]) == "a\r\nb\r\nempty B1\r\n"
-  expect with_empty_dives(each("a\rb", "a\rb\r"), bay, [1]) == "a\rb\rempty B1\r"
+  expect with_empty_dives(each("a\n# b", "a\n# b\n"), bay, dives_of("B2 A1", bay))
+    == "a\n# b\nempty B2 A1\n"
+  expect with_empty_dives("a\r\nb", bay, dives_of("B1")) == "a\r\nb\r\nempty B1\r\n"
+  expect with_empty_dives(each("a\rb", "a\rb\r"), bay, dives_of("B1")) == "a\rb\rempty B1\r"
 }
 
 type NewDives = List<Pick> where 1 <= it.size <= 5
@@ -230,13 +238,15 @@ test "a drawn file reads back as the same search with just the new dives" (
   squares = picks.map(pick => Size(pick % drawn.seabeds.size))
   text = Case { ..drawn, left: drawn.left + squares.size }.file()
   before = parse(text)
-  expect before.empty_dives.map(square => Int(square)) == drawn.dives
+  expect before.empty_dives.map(made => made.text(before.bay))
+    == drawn.dives.map(square => drawn.name(square))
+  dives = squares.map(square => parse_dive(none, drawn.typed(square), before.bay))
 
-  expected = Search { ..before, empty_dives: before.empty_dives + squares }
-  expect parse(with_empty_dives(text, before.bay, squares)) == expected
+  expected = Search { ..before, empty_dives: before.empty_dives + dives }
+  expect parse(with_empty_dives(text, before.bay, dives)) == expected
 
   // The same goes for entering them one at a time.
   var longer = copy text
-  for square in squares { longer = with_empty_dives(longer, before.bay, [square]) }
+  for made in dives { longer = with_empty_dives(longer, before.bay, [made]) }
   expect parse(longer) == expected
 }
