@@ -37,6 +37,27 @@ pub type Pick = Int where 0 <= it < 60
 
 pub data Seabed { chance: Chance, is_closed: Bool }
 
+// A dive's way through one square, with its own chance there if one was entered.
+pub data Leg { square: Pick, chance: Chance? = none }
+type Legs = List<Leg> where 1 <= it.size <= 3
+pub type Swim = plain(Pick) | detailed(Legs)
+
+// Fits the dive to a bay, leaving out any leg that would come back to a square.
+pub fn Swim.legs(self, square_count: Int) -> List<Leg> {
+  drawn: List<Leg> = match self {
+    :plain(square) => [Leg { square }]
+    :detailed(legs) => legs
+  }
+
+  var fitted = List<Leg>()
+  for leg in drawn {
+    square = leg.square % square_count
+    if fitted.all(other => other.square != square) { fitted.push(Leg { ..leg, square }) }
+  }
+
+  fitted
+}
+
 // If an account's shares of the bay are all zero, its `favorite` square gets one.
 data Story { weight: Number, shares: [Number; 12], favorite: Pick }
 
@@ -84,7 +105,7 @@ pub data Draw {
   seabeds: [Seabed; 12],
   first: Story,
   others: [Story?; 3],
-  dives: [Pick?; 6],
+  dives: [Swim?; 6],
   left: DivesLeft,
   style: Style,
 }
@@ -97,7 +118,7 @@ pub data Case {
   rows: Int,
   seabeds: List<Seabed>,
   accounts: List<Told>,
-  dives: List<Int>,
+  dives: List<List<Leg>>,
   left: Int,
   style: Style,
 }
@@ -122,7 +143,7 @@ pub fn Draw.case_in(self, columns: Side, rows: Side) -> Case {
     rows,
     seabeds: List.filled_by(count, square => @seabeds[square % 12]),
     accounts,
-    dives: @dives.filter_map(dive => dive).map(dive => dive % count),
+    dives: @dives.filter_map(dive => dive).map(dive => dive.legs(count)),
     left: @left,
     style: @style,
   }
@@ -138,8 +159,14 @@ pub fn Case.name(self, square: Int) -> Text {
 }
 
 // The name as the person who wrote this file would type it.
-pub fn Case.typed(self, square: Int) -> Text {
+fn Case.typed(self, square: Int) -> Text {
   if @style.has_lower_case { @name(square).lower_ascii() } else { @name(square) }
+}
+
+pub fn Case.typed_dive(self, legs: [Leg]) -> Text {
+  legs
+    .map(leg => @typed(leg.square) + (leg.chance.map(chance => "@{chance.text}") else ""))
+    .join("+")
 }
 
 pub fn Case.file(self) -> Text {
@@ -152,8 +179,13 @@ pub fn Case.file(self) -> Text {
     "detection\n{@rows_of(@seabeds.map(seabed => seabed.chance))}",
     accounts.join("\n\n"),
   ]
-  if closed.size > 0 { entries.push(@lines_of("closed", closed)) }
-  if @dives.size > 0 { entries.push(@lines_of("empty", @dives)) }
+  if closed.size > 0 {
+    entries.push(@lines_of("closed", closed.map(square => @typed(square))))
+  }
+
+  if @dives.size > 0 {
+    entries.push(@lines_of("empty", @dives.map(legs => @typed_dive(legs))))
+  }
 
   first = @style.first_entry % entries.size
   var text = (entries[first..] + entries[..first]).join("\n") + @style.ending.text
@@ -177,7 +209,7 @@ fn Case.rows_of(self, numbers: [Number]) -> Text {
   words.chunks(@columns).map(row => "  {row.join(" ")}").join("\n")
 }
 
-fn Case.lines_of(self, keyword: Str, squares: [Int]) -> Text {
+fn Case.lines_of(self, keyword: Str, words: [Text]) -> Text {
   separator = if @style.has_line_per_square { "\n{keyword} " } else { " " }
-  "{keyword} {squares.map(square => @typed(square)).join(separator)}"
+  "{keyword} {words.join(separator)}"
 }

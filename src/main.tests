@@ -3,7 +3,7 @@ import server/scenarios {
   CommandResult, check_all_or_nothing, check_concurrent, read_file, run_command, start_command,
   write_file,
 }
-import ./drawn { Case, Draw, Pick }
+import ./drawn { Case, Draw, Swim }
 import ./model
 
 const bay = "dives 3\ndetection\n1 1/2 1\naccount 1 The log\n1 2 .\n"
@@ -51,20 +51,21 @@ test "empty saves the dives, and prints what show then would" with scenarios {
   })
 }
 
-type NewDives = List<Pick> where 1 <= it.size <= 3
+type NewDives = List<Swim> where 1 <= it.size <= 3
 
-test "on a drawn file, empty saves just its dives or refuses them all" (draw: Draw, picks: NewDives)
+test "on a drawn file, empty saves just its dives or refuses them all" (draw: Draw, swims: NewDives)
     with scenarios {
   before = draw.case()
-  squares = picks.map(pick => pick % before.seabeds.size)
-  after = Case { ..before, dives: before.dives + squares, left: before.left - squares.size }
+  dives = swims.map(swim => swim.legs(before.seabeds.size))
+  after = Case { ..before, dives: before.dives + dives, left: before.left - dives.size }
   expected = if after.left < 0 { none } else { model.expected_report(after) }
   with_bay(() => {
     write_file("bay", before.file())
-    printed = run_command("empty bay {squares.map(square => before.typed(square)).join(" ")}")
+    printed = run_command("empty bay {dives.map(legs => before.typed_dive(legs)).join(" ")}")
     saved = read_file("bay") else panic("the file is gone")
     if expected is some(text) {
-      warnings = squares
+      warnings = dives
+        .flat_map(legs => legs.map(leg => leg.square).sorted())
         .filter(square => before.seabeds[square].is_closed)
         .map(square => "dive: {before.name(square)} is closed, but its dive was saved\n")
       expect printed == CommandResult { stdout: text, stderr: warnings.join("") }

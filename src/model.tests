@@ -1,7 +1,7 @@
 // Compares the printed report with a slow model that's written from the spec's words. The model
 // applies Bayes' rule one dive at a time and tries every allocation, with fractions of its own.
 import big { Nat }
-import ./drawn { Case, Draw, Number, Pick, Seabed }
+import ./drawn { Case, Draw, Leg, Number, Pick, Seabed }
 import ./report
 import ./search { Contradiction }
 import ./search_file
@@ -70,6 +70,10 @@ fn first_standings(case: Case) -> List<Ratio> {
   shares_of(case.accounts.map(account => account.weight))
 }
 
+fn chance_of(case: Case, leg: Leg) -> Ratio {
+  value_of(leg.chance else case.seabeds[leg.square].chance)
+}
+
 // Returns the chance of each account and square together, or none if the dives are impossible.
 fn joint_odds(case: Case) -> List<List<Ratio>>? {
   var odds = List<List<Ratio>>()
@@ -77,9 +81,11 @@ fn joint_odds(case: Case) -> List<List<Ratio>>? {
     odds.push(shares_of(case.accounts[number].shares).map(share => weight.times(share)))
   }
 
-  for square in case.dives {
+  for legs in case.dives {
     for edit row in odds {
-      row[square] = row[square].times(value_of(case.seabeds[square].chance).complement())
+      for leg in legs {
+        row[leg.square] = row[leg.square].times(chance_of(case, leg).complement())
+      }
     }
 
     odds = try scaled_to_one(odds)
@@ -153,9 +159,25 @@ fn map_text(case: Case, cells: [Text]) -> Text {
   lined_up(rows, has_labels: false)
 }
 
+// Millionths are fine enough to tell the drawn chances apart.
+fn sort_key(legs: [Leg]) -> List<(Int, Int)> {
+  legs
+    .map(leg => (Int(leg.square), leg.chance.map(own => own.top * 1_000_000 / own.bottom) else -1))
+    .sorted()
+}
+
+fn dive_text(case: Case, legs: [Leg]) -> Text {
+  parts = legs.sorted_by(leg => leg.square).map(leg => {
+    case.name(leg.square) + (leg.chance.map(own => "@{value_of(own).written()}") else "")
+  })
+
+  parts.join("+")
+}
+
 fn dives_text(case: Case) -> Text {
-  places = case.dives.sorted().chunks_by(square => square).map(same => {
-    if same.size == 1 { case.name(same[0]) } else { "{case.name(same[0])} ({same.size} times)" }
+  words = case.dives.sorted_by(legs => sort_key(legs)).map(legs => dive_text(case, legs))
+  places = words.chunks_by(word => word).map(same => {
+    if same.size == 1 { copy same[0] } else { "{same[0]} ({same.size} times)" }
   })
 
   listed = if places.is_empty() { "none yet" } else { places.join(", ") }
@@ -227,7 +249,8 @@ test "the report matches the model, in any order of the dives" (draw: Draw) {
   expected = expected_report(case)
   expect printed(case) == expected
   expect printed(Case { ..case, dives: case.dives.reversed() }) == expected
-  expect printed(Case { ..case, dives: case.dives.sorted() }) == expected
+  expect printed(Case { ..case, dives: case.dives.sorted_by(legs => sort_key(legs)) }) == expected
+  expect printed(Case { ..case, dives: case.dives.map(legs => legs.reversed()) }) == expected
 }
 
 test "the report matches the model past column Z and row 9" (draw: Draw, is_wide: Bool) {
@@ -244,7 +267,7 @@ test "the report matches the model on the edge of a contradiction" (draw: Draw, 
     if spared is some(pick) and pick % case.seabeds.size == square { continue }
     if case.accounts.any(account => account.weight.top > 0 and account.shares[square].top > 0) {
       case.seabeds[square].chance = :one_as_percent
-      case.dives.push(square)
+      case.dives.push([Leg { square }])
     }
   }
 

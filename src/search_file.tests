@@ -1,5 +1,5 @@
-import ./drawn { Case, Draw, Pick }
-import ./samples { dives_of, odds_text }
+import ./drawn { Case, Draw, Leg, Swim }
+import ./samples { dives_of, fractions, odds_text }
 
 const valid = """
   dives 3  # by the permit
@@ -227,20 +227,27 @@ test "empty dives are added on a line of their own, which ends as the others do"
   expect with_empty_dives(each("a\rb", "a\rb\r"), bay, dives_of("B1")) == "a\rb\rempty B1\r"
 }
 
-type NewDives = List<Pick> where 1 <= it.size <= 5
+fn dive_along(legs: [Leg]) -> Dive {
+  parts = legs.map(leg => Part {
+    square: leg.square,
+    chance: leg.chance.map(own => fractions("{own.top}/{own.bottom}")[0].reduced()),
+  })
+
+  Dive.of_parts(parts) else panic("a drawn dive has no square twice")
+}
+
+type NewDives = List<Swim> where 1 <= it.size <= 5
 
 test "a drawn file reads back as the same search with just the new dives" (
   draw: Draw,
-  picks: NewDives,
+  swims: NewDives,
   is_wide: Bool,
 ) {
   drawn = if is_wide { draw.case_in(30, 2) } else { draw.case() }
-  squares = picks.map(pick => Size(pick % drawn.seabeds.size))
-  text = Case { ..drawn, left: drawn.left + squares.size }.file()
+  text = Case { ..drawn, left: drawn.left + swims.size }.file()
   before = parse(text)
-  expect before.empty_dives.map(made => made.text(before.bay))
-    == drawn.dives.map(square => drawn.name(square))
-  dives = squares.map(square => parse_dive(none, drawn.typed(square), before.bay))
+  expect before.empty_dives == drawn.dives.map(legs => dive_along(legs))
+  dives = swims.map(swim => dive_along(swim.legs(drawn.seabeds.size)))
 
   expected = Search { ..before, empty_dives: before.empty_dives + dives }
   expect parse(with_empty_dives(text, before.bay, dives)) == expected
