@@ -91,7 +91,7 @@ pub fn after_dives(prior: Prior, covered: Coverage) -> Belief? {
   squares = try Odds.of_parts(
     List.filled_by(misses.size, square => prior.square_total(square).mul(misses[square]))
   )
-  totals = prior.rows.map(row => weighted_total(row, misses))
+  totals = prior.rows.map(row => odds.weighted_total(row, misses))
 
   // Some square has a chance, so some account has too, and the panic below can't happen.
   prove any square in 0..misses.size { prior.of_square(square) > 0 and misses[square].value() > 0 }
@@ -102,14 +102,4 @@ pub fn after_dives(prior: Prior, covered: Coverage) -> Belief? {
 
 pub spec fn is_ruled_out(prior: Prior, covered: Coverage, square: Int) -> Bool {
   prior.of_square(square) == 0 or covered.is_certain(square)
-}
-
-fn weighted_total(numbers: [Nat], weights: [Nat]) -> Nat {
-  require numbers.size == weights.size
-  claim result.value()
-    == range_list(0, numbers.size).sum(at => numbers[at].value() * weights[at].value())
-  claim (result.value() == 0)
-    == every at, number in numbers { number.value() == 0 or weights[at].value() == 0 }
-
-  odds.total(List.filled_by(numbers.size, at => numbers[at].mul(weights[at])))
 }

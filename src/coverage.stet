@@ -3,6 +3,7 @@ import big { Nat }
 import ./detection { Detection }
 import ./dive { Part }
 import ./fraction { Fraction }
+import ./odds { Odds }
 
 // If the wreck is in a square, every dive would have missed it with a chance of
 // `misses[square] / scale`.
@@ -57,4 +58,11 @@ pub fn Coverage.of_square(self, square: Size) -> Fraction {
   require square < @misses.size
 
   Fraction(@misses[square], @scale).complement()
+}
+
+// Returns the chance that the dives would have found a wreck that lies by these odds.
+pub fn Coverage.of_spread(self, spread: Odds) -> Fraction {
+  require spread.parts.size == @misses.size
+
+  Fraction(odds.weighted_total(spread.parts, @misses), spread.whole.mul(@scale)).complement()
 }

@@ -4,7 +4,7 @@ import io
 import system
 import ./dive
 import ./report
-import ./search { Contradiction }
+import ./search { Contradiction, Search }
 import ./search_file { Mistake }
 
 // Only this one function changes a file, so its claims cover all that's ever saved.
@@ -18,6 +18,7 @@ data Options { command: Command }
 type Command =
   | show(file: cli.File)                 // print the map, the accounts' standing and the plan
   | empty(file: cli.File, dives: Dives)  // save these empty dives, and then show
+  | searched(file: cli.File)             // print how well each square and account has been searched
 
 type Dives = List<Text> where it.size > 0
 
@@ -26,13 +27,10 @@ Options is cli.Cli { command as "COMMAND" }
 const contradiction =
   "the empty dives rule out every square, so an account or a certain detection must be wrong"
 
-fn show(file: cli.File) -> u8 {
+fn print_report(file: cli.File, write: fn(Search) -> Text fails Contradiction) -> u8 {
   claim never uses files except [files.read]
 
-  text = {
-    entered = search_file.parse(io.read_text(file.path()))
-    report.write(entered, entered.outlook())
-  } catch e {
+  text = write(search_file.parse(io.read_text(file.path()))) catch e {
     return match e {
       Mistake(mistake) => complain(1, "{file.text()}: {mistake}")
       Contradiction(_) => complain(1, "{file.text()}: {contradiction}")
@@ -120,7 +118,9 @@ fn main() -> u8 {
 
   options = cli.read<Options>("dive") catch e { return cli.report(e) }
   match options.command {
-    :show(file) => show(file)
+    :show(file) => print_report(file, entered => report.write(entered, entered.outlook()))
     :empty(file, words) => enter_empty_dives(file, words)
+    :searched(file) =>
+      print_report(file, entered => report.write_searched(entered, entered.searched()))
   }
 }

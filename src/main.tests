@@ -24,20 +24,22 @@ test "show prints the report" with scenarios {
   })
 }
 
-test "show says what's wrong with a file" with scenarios {
+test "show and searched say what's wrong with a file" with scenarios {
+  command = each("show other", "searched other")
   with_bay(() => {
-    expect run_command("show other") == refusal(2, "other: no such file or folder")
+    expect run_command(command) == refusal(2, "other: no such file or folder")
     write_file("other", "{bay}empty A2")
-    expect run_command("show other")
-      == refusal(1, `other: line 6: "A2" isn't a square from A1 to C1`)
+    expect run_command(command) == refusal(1, `other: line 6: "A2" isn't a square from A1 to C1`)
     write_file("other", "{bay.replace("1/2", "1")}empty A1 B1")
-    expect run_command("show other") == refusal(1, "other: {contradiction}")
+    expect run_command(command) == refusal(1, "other: {contradiction}")
   })
 }
 
 test "a wrong command line is refused, and help is given" with scenarios {
   with_bay(() => {
-    expect run_command(each("", "show", "swim bay", "show bay A1", "empty bay")).exit_code == 2
+    expect run_command(
+      each("", "show", "swim bay", "show bay A1", "empty bay", "searched")
+    ).exit_code == 2
     expect run_command("--help").stdout.contains("usage")
   })
 }
@@ -71,6 +73,9 @@ test "on a drawn file, empty saves just its dives or refuses them all" (draw: Dr
       expect printed == CommandResult { stdout: text, stderr: warnings.join("") }
       expect search_file.parse(saved) == search_file.parse(after.file())
       expect run_command("show bay") == CommandResult { stdout: text }
+      searched = model.expected_searched(after) else panic("it's no contradiction")
+      expect run_command("searched bay") == CommandResult { stdout: searched }
+      expect read_file("bay") == saved
     } else {
       total = before.dives.size + before.left
       reason = if after.left < 0 {
@@ -117,9 +122,9 @@ test "a plain part follows later edits of the detection, and an entered chance d
   })
 }
 
-test "the help shows how a dive is written" with scenarios {
+test "the help lists searched, and shows how a dive is written" with scenarios {
   with_bay(() => {
-    expect run_command("--help").stdout.contains("B1@1/4+B2+C1@0.1")
+    expect run_command("--help").stdout.contains(each("searched FILE", "B1@1/4+B2+C1@0.1"))
   })
 }
 
@@ -160,9 +165,9 @@ test "if the report is lost, the message says that the dives weren't" with scena
   })
 }
 
-test "show says so if its report is lost" with scenarios {
+test "show and searched say so if their report is lost" with scenarios {
   with_bay(() => {
-    process = start_command("show bay")
+    process = start_command(each("show bay", "searched bay"))
     process.close_output()
     expect process.wait_for_exit(1m) == 3
   })
@@ -170,6 +175,7 @@ test "show says so if its report is lost" with scenarios {
 
 table Concurrent | arguments: Str {
   show           | "show bay"
+  searched       | "searched bay"
   one_dive       | "empty bay A1"
   two_dives      | "empty bay B1 C1"
 }

@@ -1,4 +1,4 @@
-// Compares the printed report with a slow model that's written from the spec's words. The model
+// Compares the printed reports with a slow model that's written from the spec's words. The model
 // applies Bayes' rule one dive at a time and tries every allocation, with fractions of its own.
 import big { Nat }
 import ./drawn { Case, Draw, Leg, Number, Pick, Seabed }
@@ -238,30 +238,74 @@ pub fn expected_report(case: Case) -> Text? {
   ].join("\n")
 }
 
-// Returns none for a contradiction.
-fn printed(case: Case) -> Text? {
-  entered = search_file.parse(case.file())
-  report.write(entered, entered.outlook() catch Contradiction {} { return none })
+// Each dive adds its chance of spotting a wreck that the earlier ones missed.
+fn spotted(case: Case, square: Int) -> Ratio {
+  var seen = ratio(0, 1)
+  for legs in case.dives {
+    leg = legs.first_where(leg => leg.square == square) else continue
+    seen = seen.plus(seen.complement().times(chance_of(case, leg)))
+  }
+
+  seen
 }
 
-test "the report matches the model, in any order of the dives" (draw: Draw) {
+fn average(values: [Ratio], shares: [Ratio]) -> Ratio {
+  sum_of(List.filled_by(values.size, at => values[at].times(shares[at])))
+}
+
+// Returns all that `searched` should print, or none if the dives are a contradiction.
+pub fn expected_searched(case: Case) -> Text? {
+  if joint_odds(case) is none { return none }
+  map = List.filled_by(case.seabeds.size, square => spotted(case, square))
+  marked = List.filled_by(map.size, square => {
+    if case.seabeds[square].is_closed { "[{map[square].percent()}]" } else { map[square].percent() }
+  })
+
+  accounts = case.accounts.map(account => average(map, shares_of(account.shares)))
+  names = case.accounts.map(account => account.name) + ["In all"]
+  var rows: List<List<Text>> = [["Account", "Searched", "Exactly"]]
+  for number, chance in accounts + [average(accounts, first_standings(case))] {
+    rows.push([names[number], chance.percent(), chance.written()])
+  }
+
+  [
+    dives_text(case),
+    "How well each square has been searched ([ ] closed)\n{map_text(case, marked)}",
+    lined_up(rows, has_labels: true),
+  ].join("\n")
+}
+
+fn expected_reports(case: Case) -> (Text?, Text?) {
+  (expected_report(case), expected_searched(case))
+}
+
+// Returns the reports of `show` and `searched`. Each is none if it's refused as a contradiction.
+fn printed(case: Case) -> (Text?, Text?) {
+  entered = search_file.parse(case.file())
+  (
+    some(report.write(entered, entered.outlook())) catch Contradiction {} { none },
+    some(report.write_searched(entered, entered.searched())) catch Contradiction {} { none },
+  )
+}
+
+test "the reports match the model, in any order of the dives" (draw: Draw) {
   case = draw.case()
-  expected = expected_report(case)
+  expected = expected_reports(case)
   expect printed(case) == expected
   expect printed(Case { ..case, dives: case.dives.reversed() }) == expected
   expect printed(Case { ..case, dives: case.dives.sorted_by(legs => sort_key(legs)) }) == expected
   expect printed(Case { ..case, dives: case.dives.map(legs => legs.reversed()) }) == expected
 }
 
-test "the report matches the model past column Z and row 9" (draw: Draw, is_wide: Bool) {
+test "the reports match the model past column Z and row 9" (draw: Draw, is_wide: Bool) {
   long = if is_wide { draw.case_in(28, 1) } else { draw.case_in(2, 11) }
   case = Case { ..long, left: min(long.left, 2) }  // The model would be slow with more.
-  expect printed(case) == expected_report(case)
+  expect printed(case) == expected_reports(case)
 }
 
 // Random dives are seldom a contradiction. Here each square that an account names is dived with
 // certain detection, apart from one, whose detection and dives are left as they were drawn.
-test "the report matches the model on the edge of a contradiction" (draw: Draw, spared: Pick?) {
+test "the reports match the model on the edge of a contradiction" (draw: Draw, spared: Pick?) {
   var case = draw.case()
   for square in 0..case.seabeds.size {
     if spared is some(pick) and pick % case.seabeds.size == square { continue }
@@ -271,9 +315,5 @@ test "the report matches the model on the edge of a contradiction" (draw: Draw, 
     }
   }
 
-  if expected_report(case) is some(expected) {
-    expect printed(case) == expected
-  } else {
-    expect printed(case) is none
-  }
+  expect printed(case) == expected_reports(case)
 }

@@ -63,3 +63,13 @@ pub fn total(numbers: [Nat]) -> Nat {
 
   sum
 }
+
+pub fn weighted_total(numbers: [Nat], weights: [Nat]) -> Nat {
+  require numbers.size == weights.size
+  claim result.value()
+    == range_list(0, numbers.size).sum(at => numbers[at].value() * weights[at].value())
+  claim (result.value() == 0)
+    == every at, number in numbers { number.value() == 0 or weights[at].value() == 0 }
+
+  total(List.filled_by(numbers.size, at => numbers[at].mul(weights[at])))
+}

@@ -1,8 +1,8 @@
-// Writes the maps, the standing of the accounts and the plan as text.
+// Writes the two reports as text: the odds with the plan, and how well the bay has been searched.
 import unicode
 import ./fraction { Fraction }
 import ./grid { Grid }
-import ./search { Outlook, Search }
+import ./search { Outlook, Search, Searched }
 
 const none_left = "No dives are left.\n"
 const no_hope = "No dive in an open square could find the wreck.\n"
@@ -23,6 +23,14 @@ pub fn write(entered: Search, outlook: Outlook) -> Text {
     exact_map(entered.bay, outlook),
     standings(entered, outlook),
     allocation(entered.bay, outlook),
+  ].join("\n")
+}
+
+pub fn write_searched(entered: Search, searched: Searched) -> Text {
+  [
+    dives_so_far(entered),
+    searched_map(entered, searched),
+    searched_accounts(entered, searched),
   ].join("\n")
 }
 
@@ -54,6 +62,16 @@ fn exact_map(bay: Grid, outlook: Outlook) -> Text {
   "The same odds as exact fractions\n{cells}"
 }
 
+fn searched_map(entered: Search, searched: Searched) -> Text {
+  closed = entered.closed_map()
+  cells = draw_map(entered.bay, square => {
+    percent = searched.squares[square].percent_text()
+    if closed[square] { "[{percent}]" } else { percent }
+  })
+
+  "How well each square has been searched ([ ] closed)\n{cells}"
+}
+
 fn draw_map(bay: Grid, cell: fn(Size) -> Text) -> Text {
   var lines: List<List<Text>> = [[""] + List.filled_by(bay.columns, at => grid.column_name(at))]
   for row in 0..bay.rows {
@@ -76,6 +94,16 @@ fn standings(entered: Search, outlook: Outlook) -> Text {
   }
 
   unicode.format_table(lines, [:left, :right, :right, :left])
+}
+
+fn searched_accounts(entered: Search, searched: Searched) -> Text {
+  var lines: List<List<Text>> = [["Account", "Searched", "Exactly"]]
+  for account, chance in searched.accounts {
+    lines.push([entered.accounts[account].name, chance.percent_text(), chance.exact_text()])
+  }
+
+  lines.push(["In all", searched.in_all.percent_text(), searched.in_all.exact_text()])
+  unicode.format_table(lines, [:left, :right, :left])
 }
 
 fn allocation(bay: Grid, outlook: Outlook) -> Text {

@@ -59,7 +59,10 @@ test "a report says why dives aren't assigned" {
 }
 
 test "an account's name can't send commands to the terminal" {
-  expect not report_of("{two_squares}dives 1\naccount 1 \u{1b}[2J\n1 1").has('\u{1b}')
+  file = "{two_squares}dives 1\naccount 1 \u{1b}[2J\n1 1"
+  expect not report_of(file).has('\u{1b}')
+  entered = search_file.parse(file)
+  expect not write_searched(entered, entered.searched()).has('\u{1b}')
 }
 
 test "dives are listed in order, and those that read alike are counted together" {

@@ -3,7 +3,7 @@ import ./belief { Belief, Prior }
 import ./coverage { Coverage }
 import ./detection { Detection }
 import ./dive { Dive }
-import ./fraction
+import ./fraction { Fraction }
 import ./grid { Grid }
 import ./odds { Odds }
 import ./plan { Prospects }
@@ -90,6 +90,24 @@ pub fn Search.outlook(self) -> Outlook {
   }
 
   Outlook { belief: updated, plan: prospects.best_plan(), prospects }
+}
+
+// The chance that the dives so far would have found the wreck: if it lay in each square, if each
+// account were true, and by the odds before any dive.
+pub data Searched { squares: List<Fraction>, accounts: List<Fraction>, in_all: Fraction }
+
+pub fn Search.searched(self) -> Searched {
+  prior = @prior()
+  covered = @coverage()
+  updated = belief.after_dives(prior, covered) else fail Contradiction {}
+
+  // What Bayes' rule divides by is the chance that every dive would come up empty.
+  all_empty = Fraction(updated.squares.whole, prior.scale.mul(covered.scale))
+  Searched {
+    squares: List.filled_by(prior.square_count, square => covered.of_square(square)),
+    accounts: @accounts.map(account => covered.of_spread(account.spread)),
+    in_all: all_empty.complement(),
+  }
 }
 
 pub fn Search.dives_left(self) -> Size { @total_dives - @empty_dives.size }
