@@ -188,3 +188,184 @@ test "two commands at once act as if one ran after the other" with scenarios {
 test "whatever fails, all of the dives are saved or none" with scenarios {
   with_bay(() => check_all_or_nothing("empty bay A1 B1", reads: ["show bay"]))
 }
+
+const harbor = """
+  detection
+    100%  3/4  0.5
+     80%  1/2  0.25
+
+  account 1 The harbor log
+    .  .  1
+    .  1  2
+
+  account 3 The sponge diver
+    1  2  .
+    .  1  .
+
+  closed C2
+
+  """
+
+fn output_of(command: Str, warnings: Str = "") -> Text {
+  printed = run_command(command)
+  expect printed.exit_code == 0 and printed.stderr == warnings
+  printed.stdout
+}
+
+test "a murky dive, a long swim and an abandoned dive are entered" with scenarios {
+  with_bay(() => {
+    write_file("bay", "dives 6\n\n{harbor}")
+    expect output_of("empty bay b1@25%") == """
+      Empty dives: B1@1/4
+      Dives left: 5 of 6
+
+      Where the wreck lies (* dive here, [ ] closed)
+              A       B        C
+      1  *20.7%  *31.0%     6.9%
+      2      0%  *27.6%  [13.8%]
+
+      The same odds as exact fractions
+            A     B     C
+      1  6/29  9/29  2/29
+      2     0  8/29  4/29
+
+      Account           At first    Now  Exactly
+      The sponge diver     75.0%  72.4%  21/29
+      The harbor log       25.0%  27.6%  8/29
+
+      Plan    Dives  Success  Exactly
+      A1          1    20.7%  6/29
+      B1          2    29.1%  135/464
+      B2          2    20.7%  6/29
+      In all      5    70.5%  327/464
+
+      Dive next at B1.
+
+      """
+    warning = "dive: C2 is closed, but its dive was saved\n"
+    expect output_of("empty bay C2+B2+B1@1/3 A1@0", warning) == """
+      Empty dives: A1@0, B1@1/4, B1@1/3+B2+C2
+      Dives left: 3 of 6
+
+      Where the wreck lies (* dive here, [ ] closed)
+              A       B        C
+      1  *28.6%  *28.6%     9.5%
+      2      0%  *19.0%  [14.3%]
+
+      The same odds as exact fractions
+           A     B     C
+      1  2/7   2/7  2/21
+      2    0  4/21   1/7
+
+      Account           At first    Now  Exactly
+      The sponge diver     75.0%  71.4%  5/7
+      The harbor log       25.0%  28.6%  2/7
+
+      Plan    Dives  Success  Exactly
+      A1          1    28.6%  2/7
+      B1          1    21.4%  3/14
+      B2          1     9.5%  2/21
+      In all      3    59.5%  25/42
+
+      Dive next at A1.
+
+      """
+    expect output_of("searched bay") == """
+      Empty dives: A1@0, B1@1/4, B1@1/3+B2+C2
+      Dives left: 3 of 6
+
+      How well each square has been searched ([ ] closed)
+          A      B        C
+      1  0%  50.0%       0%
+      2  0%  50.0%  [25.0%]
+
+      Account           Searched  Exactly
+      The harbor log       25.0%  1/4
+      The sponge diver     37.5%  3/8
+      In all               34.4%  11/32
+
+      """
+  })
+}
+
+test "a square is ruled out by its dive's chance, and not by its detection" with scenarios {
+  with_bay(() => {
+    write_file("bay", "dives 4\n\n{harbor}empty B1@100% A1@0.5\n")
+    expect output_of("show bay") == """
+      Empty dives: A1@1/2, B1@1
+      Dives left: 2 of 4
+
+      Where the wreck lies (* dive here, [ ] closed)
+              A       B        C
+      1  *17.6%      0%    11.8%
+      2      0%  *47.1%  [23.5%]
+
+      The same odds as exact fractions
+            A     B     C
+      1  3/17     0  2/17
+      2     0  8/17  4/17
+
+      Account           At first    Now  Exactly
+      The sponge diver     75.0%  52.9%  9/17
+      The harbor log       25.0%  47.1%  8/17
+
+      Plan    Dives  Success  Exactly
+      A1          1    17.6%  3/17
+      B2          1    23.5%  4/17
+      In all      2    41.2%  7/17
+
+      Dive next at B2.
+
+      """
+  })
+}
+
+test "searched lists every account as entered, even one with no weight" with scenarios {
+  with_bay(() => {
+    tale = "account 0 A folk tale\n  1  .  .\n  1  .  .\n"
+    dives = "empty B2 B1@75% b2+b1 B1@0.3\nempty B1 B1+B2 B1@6/8 A2+C1@1\n"
+    write_file("bay", "dives 8\n\n{harbor}\n{tale}\n{dives}")
+    expect output_of("searched bay") == """
+      Empty dives: B1, B1+B2 (2 times), B1@3/10, B1@3/4 (2 times), C1@1+A2, B2
+      Dives left: 0 of 8
+
+      How well each square has been searched ([ ] closed)
+             A      B     C
+      1     0%  99.9%  100%
+      2  80.0%  87.5%  [0%]
+
+      Account           Searched  Exactly
+      The harbor log       46.9%  15/32
+      The sponge diver     71.8%  14713/20480
+      A folk tale          40.0%  2/5
+      In all               65.6%  53739/81920
+
+      """
+  })
+}
+
+test "a wrong dive is quoted as it was typed, and leaves the bay unsearched" with scenarios {
+  with_bay(() => {
+    write_file("bay", "dives 6\n\n{harbor}")
+    expect run_command("empty bay B1@30% B2+b2@1/2")
+      == refusal(1, `bay: "B2+b2@1/2" names a square twice; nothing was saved`)
+    too_high = `in "A1+B1@30", the chance for B1 is over 1; for a percentage, add %`
+    expect run_command("empty bay A1+B1@30") == refusal(1, "bay: {too_high}; nothing was saved")
+    expect read_file("bay") == "dives 6\n\n{harbor}"
+    expect output_of("searched bay") == """
+      Empty dives: none yet
+      Dives left: 6 of 6
+
+      How well each square has been searched ([ ] closed)
+          A   B     C
+      1  0%  0%    0%
+      2  0%  0%  [0%]
+
+      Account           Searched  Exactly
+      The harbor log          0%  0
+      The sponge diver        0%  0
+      In all                  0%  0
+
+      """
+  })
+}

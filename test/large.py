@@ -18,6 +18,16 @@ def name(square):
     return f"{chr(ord('A') + square % COLUMNS)}{square // COLUMNS + 1}"
 
 
+def word(dive):
+    return "+".join(name(at) if own is None else f"{name(at)}@{own}" for at, own in dive.items())
+
+
+def run(*arguments):
+    command = [os.environ["PROGRAM"], *arguments]
+    report = subprocess.run(command, check=True, stdout=subprocess.PIPE, text=True).stdout
+    return [part.splitlines() for part in report.split("\n\n")]
+
+
 def rows(numbers):
     return [" ".join(map(str, numbers[at : at + COLUMNS])) for at in SQUARES[::COLUMNS]]
 
@@ -28,24 +38,29 @@ spreads = [[random.randint(0, 99) for _ in SQUARES] for _ in range(ACCOUNTS)]
 closed = set(random.sample(SQUARES, 500))
 empty = random.choices([square for square in range(30) if square not in closed], k=EMPTY)
 
-lines = [f"dives {EMPTY + LEFT}", "detection", *rows(detection)]
+# Each dive maps its squares to its own chance there, or to None. The last crosses the whole bay.
+swims = [random.sample(SQUARES[:300], 5) for _ in range(EMPTY)] + [SQUARES]
+own_chances = [None] * 30 + [Fraction(top, 21) for top in range(22)]
+made = [{square: None} for square in empty]
+made += [{square: random.choice(own_chances) for square in swim} for swim in swims]
+missed = [Fraction(1) for _ in SQUARES]
+for dive in made:
+    for square, own in dive.items():
+        missed[square] *= 1 - (detection[square] if own is None else own)
+
+lines = [f"dives {len(made) + LEFT}", "detection", *rows(detection)]
 for number, spread in enumerate(spreads):
     lines += [f"account {number + 1} story{number}", *rows(spread)]
 lines += [f"closed {name(square)}" for square in closed]
 with open("bay", "w") as file:
     file.write("\n".join(lines))
 
-command = [os.environ["PROGRAM"], "empty", "bay", *map(name, empty)]
-report = subprocess.run(command, check=True, stdout=subprocess.PIPE, text=True).stdout
-_, _, exact_map, standings, plan, _ = [part.splitlines() for part in report.split("\n\n")]
+_, _, exact_map, standings, plan, _ = run("empty", "bay", *map(word, made))
 
 joint = []
 for number, spread in enumerate(spreads):
     factor = Fraction(number + 1, sum(spread))
-    row = [factor * share for share in spread]
-    for square in empty:
-        row[square] *= 1 - detection[square]
-    joint.append(row)
+    joint.append([factor * share * miss for share, miss in zip(spread, missed)])
 total = sum(map(sum, joint))
 odds = [sum(column) / total for column in zip(*joint)]
 
@@ -66,3 +81,8 @@ for _ in range(LEFT):
     chance -= gain
 assert {line.split()[0]: int(line.split()[1]) for line in plan[1:-1]} == dives
 assert Fraction(plan[-1].split()[-1]) == chance
+
+_, _, table = run("searched", "bay")
+*searched, in_all = [Fraction(line.split()[-1]) for line in table[1:]]
+assert searched == [1 - sum(row) / (number + 1) for number, row in enumerate(joint)]
+assert in_all == 1 - total / sum(range(1, ACCOUNTS + 1))
