@@ -1,4 +1,6 @@
 // What the expedition should believe after its empty dives, by Bayes' rule.
+part proofs/belief
+
 import big { Nat }
 import ./coverage { Coverage }
 import ./fraction { Fraction }
@@ -44,8 +46,10 @@ pub fn Prior.new(weights: Odds, spreads: [Odds], square_count: Size) -> Prior {
   Prior { rows, scale: factors.bottom.mul(weights.whole), square_count }
 }
 
-pub spec fn Prior.of_square(self, square: Int) -> Int {
-  @rows.sum(row => if 0 <= square < row.size { row[square].value() } else { 0 })
+pub spec fn Prior.of_square(self, square: Int) -> Int { column_total(@rows, square) }
+
+spec fn column_total(rows: [List<Nat>], square: Int) -> Int {
+  rows.sum(row => if 0 <= square < row.size { row[square].value() } else { 0 })
 }
 
 fn Prior.square_total(self, square: Size) -> Nat {
@@ -54,6 +58,9 @@ fn Prior.square_total(self, square: Size) -> Nat {
 
   odds.total(@rows.map(row => row[square]))
 }
+
+// The chance that every dive would come up empty, times both scales.
+pub spec fn Prior.missed(self, covered: Coverage) -> Int { @rows.sum(row => covered.missed(row)) }
 
 // Where the wreck is, and which account is the true one.
 pub data Belief { squares: Odds, accounts: Odds }
@@ -72,9 +79,13 @@ pub fn after_dives(prior: Prior, covered: Coverage) -> Belief? {
 
   claim if result is some(belief) {
     belief.accounts.parts.size == prior.rows.size and every account, row in prior.rows {
-      belief.accounts.parts[account].value() == range_list(0, row.size)
-        .sum(square => row[square].value() * covered.misses[square].value())
+      belief.accounts.parts[account].value() == covered.missed(row)
     }
+  }
+
+  claim if result is some(belief) {
+    belief.squares.whole.value() == prior.missed(covered)
+      and belief.accounts.whole.value() == prior.missed(covered)
   }
 
   // No square loses its last chance unless the dives were certain to see the wreck there.
@@ -97,6 +108,11 @@ pub fn after_dives(prior: Prior, covered: Coverage) -> Belief? {
   prove any square in 0..misses.size { prior.of_square(square) > 0 and misses[square].value() > 0 }
 
   accounts = Odds.of_parts(totals) else panic("a square that has a chance got it from some account")
+  prove squares.whole.value() == prior.missed(covered) by {
+    missed_by_squares(prior.rows, covered)
+    whole_by_squares(squares.parts, prior.rows, misses, misses.size)
+  }
+
   Belief { squares, accounts }
 }
 

@@ -47,3 +47,20 @@ pub fn Detection.all_miss(self, square: Size, dives: Size, most: Size) -> Nat {
 
   @misses[square].pow(dives).mul(@scale.pow(most - dives))
 }
+
+pub proof fn one_more_miss(miss: Int, scale: Int, dives: Int, most: Int) {
+  require 0 <= miss <= scale, 0 <= dives < most
+  claim all_miss(miss, scale, dives + 1, most) * scale == all_miss(miss, scale, dives, most) * miss
+  claim all_miss(miss, scale, dives, most) >= 0
+}
+
+pub proof fn missing_is_at_most_certain(miss: Int, scale: Int, dives: Int, most: Int) {
+  require 0 <= miss <= scale, scale > 0, 0 <= dives <= most
+  decreases dives
+  claim all_miss(miss, scale, dives, most) <= big.power(scale, most)
+
+  if dives > 0 {
+    one_more_miss(miss, scale, dives - 1, most)
+    missing_is_at_most_certain(miss, scale, dives - 1, most)
+  }
+}

@@ -28,7 +28,11 @@ pub fn Dive.of_parts(parts: [Part]) -> Dive? {
   Dive { parts: sorted }
 }
 
-pub fn parts_of(dives: [Dive]) -> List<Part> { dives.flat_map(each => each.parts) }
+pub fn parts_of(dives: [Dive]) -> List<Part> {
+  claim result == dives.flat_map(each => each.parts)
+
+  dives.flat_map(each => each.parts)
+}
 
 // Writes the dive as it's listed and saved, such as "B1@1/4+B2".
 pub fn Dive.text(self, bay: Grid) -> Text { @parts.map(part => part.text(bay)).join("+") }
@@ -53,4 +57,23 @@ fn Part.is_before(self, other: Part) -> Bool {
   theirs = other.chance else return false
   own = @chance else return true
   own.is_below(theirs)
+}
+
+proof fn parts_keep_their_counts(dives: [Dive], part: Part) {
+  claim dives.flat_map(each => each.parts).count_of(part)
+    == dives.sum(each => each.parts.count_of(part))
+}
+
+pub proof fn shuffling_keeps_the_parts(dives: [Dive], shuffled: [Dive]) {
+  require is_permutation(dives, shuffled)
+  claim is_permutation(dives.flat_map(each => each.parts), shuffled.flat_map(each => each.parts))
+
+  prove every part: Part {
+    dives.flat_map(each => each.parts).count_of(part)
+      == shuffled.flat_map(each => each.parts).count_of(part)
+  } by {
+    parts_keep_their_counts(dives, part)
+    parts_keep_their_counts(shuffled, part)
+    permutation_sum(dives, shuffled, each => each.parts.count_of(part))
+  }
 }

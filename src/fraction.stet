@@ -47,12 +47,21 @@ pub fn Fraction.is_below(self, other: Fraction) -> Bool {
 }
 
 pub fn Fraction.times(self, other: Fraction) -> Fraction {
+  claim result.top.value() == @top.value() * other.top.value()
+  claim result.bottom.value() == @bottom.value() * other.bottom.value()
+  claim if @is_at_most_one() and other.is_at_most_one() { result.is_at_most_one() }
+
   Fraction(@top.mul(other.top), @bottom.mul(other.bottom))
+}
+
+pub spec fn Fraction.is_one_minus(self, top: Int, bottom: Int) -> Bool {
+  @top.value() == bottom - top and @bottom.value() == bottom
 }
 
 // Returns one minus this chance.
 pub fn Fraction.complement(self) -> Fraction {
   require @is_at_most_one()
+  claim result.is_one_minus(@top.value(), @bottom.value())
 
   Fraction(@bottom.checked_sub(@top) else panic("no chance is over one"), @bottom)
 }

@@ -183,7 +183,7 @@ fn Prospects.count_found(self, square: Size, dives: Size) -> Nat {
 
   if dives == 0 { return Nat.zero() }  // This is most squares, and saves their two powers.
   missed = @sight.all_miss(square, dives, @dives_left)
-  proof missing_is_at_most_certain(
+  proof detection.missing_is_at_most_certain(
     @sight.misses[square].value(),
     @sight.scale.value(),
     dives,

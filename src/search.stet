@@ -1,4 +1,7 @@
 // All that the expedition has entered, and what follows from it.
+part proofs/search
+
+import big { Nat }
 import ./belief { Belief, Prior }
 import ./coverage { Coverage }
 import ./detection { Detection }
@@ -97,30 +100,98 @@ pub fn Search.outlook(self) -> Outlook {
 pub data Searched { squares: List<Fraction>, accounts: List<Fraction>, in_all: Fraction }
 
 pub fn Search.searched(self) -> Searched {
+  // It refuses just what `outlook` does.
+  claim fails == every square in 0..@bay.columns * @bay.rows { @is_ruled_out(square) }
+
+  claim if succeeds and @coverage() returns covered {
+    result.squares.size == covered.misses.size and every square, chance in result.squares {
+      chance.is_one_minus(covered.misses[square].value(), covered.scale.value())
+    }
+  }
+
+  claim if succeeds and @coverage() returns covered {
+    result.accounts.size == @accounts.size and every number, account in @accounts {
+      result.accounts[number].is_one_minus(
+        covered.missed(account.spread.parts),
+        account.spread.whole.value() * covered.scale.value(),
+      )
+    }
+  }
+
+  claim if succeeds and @prior() returns prior and @coverage() returns covered {
+    result.in_all.is_one_minus(prior.missed(covered), prior.scale.value() * covered.scale.value())
+  }
+
+  claim if succeeds {
+    belief.after_dives(@prior(), @coverage()) is some(now)
+      and result.agrees_on_squares(now.squares, @prior())
+  }
+
+  claim if succeeds {
+    belief.after_dives(@prior(), @coverage()) is some(now)
+      and result.agrees_on_accounts(now.accounts, @weights)
+  }
+
   prior = @prior()
   covered = @coverage()
   updated = belief.after_dives(prior, covered) else fail Contradiction {}
 
   // What Bayes' rule divides by is the chance that every dive would come up empty.
-  all_empty = Fraction(updated.squares.whole, prior.scale.mul(covered.scale))
-  Searched {
+  all_empty = Fraction(copy updated.squares.whole, prior.scale.mul(covered.scale))
+  searched = Searched {
     squares: List.filled_by(prior.square_count, square => covered.of_square(square)),
     accounts: @accounts.map(account => covered.of_spread(account.spread)),
     in_all: all_empty.complement(),
   }
+
+  proof squares_agree(searched, updated.squares, prior, covered)
+  prove every number, own in searched.accounts {
+    agrees(
+      updated.accounts,
+      number,
+      searched.in_all,
+      @weights.parts[number].value(),
+      @weights.whole.value(),
+      own,
+    )
+  } by {
+    account_agrees(
+      updated.accounts,
+      number,
+      searched.in_all,
+      @weights,
+      own,
+      @accounts[number].spread,
+      prior,
+      covered,
+    )
+  }
+
+  searched
 }
 
 pub fn Search.dives_left(self) -> Size { @total_dives - @empty_dives.size }
 
 // Says of each square whether it's closed.
 pub fn Search.closed_map(self) -> List<Bool> {
+  claim result.size == @bay.columns * @bay.rows
+  claim every square, is_closed in result { is_closed == @closed.has(square) }
+
   var marks = List.filled(@bay.square_count(), false)
   for square in @closed { marks[square] = true }
 
   marks
 }
 
-pub fn Search.coverage(self) -> Coverage { Coverage(@sight, dive.parts_of(@empty_dives)) }
+pub fn Search.coverage(self) -> Coverage {
+  claim result == Coverage(@sight, dive.parts_of(@empty_dives))
+  claim result.misses.size == @bay.columns * @bay.rows
+  claim every square in 0..result.misses.size {
+    result.is_certain(square) == @had_certain_dive(square)
+  }
+
+  Coverage(@sight, dive.parts_of(@empty_dives))
+}
 
 // Some account that has weight gives this square a chance.
 pub spec fn Search.is_suspected(self, square: Int) -> Bool {
@@ -131,7 +202,11 @@ pub spec fn Search.is_suspected(self, square: Int) -> Bool {
 
 // Nobody puts the wreck here, or a dive here would have been certain to see it.
 pub spec fn Search.is_ruled_out(self, square: Int) -> Bool {
-  not @is_suspected(square) or any made in @empty_dives {
+  not @is_suspected(square) or @had_certain_dive(square)
+}
+
+pub spec fn Search.had_certain_dive(self, square: Int) -> Bool {
+  any made in @empty_dives {
     any part in made.parts { part.square == square and part.is_certain(@sight) }
   }
 }
@@ -164,6 +239,15 @@ pub proof fn order_and_closing_are_ignored(first: Search, second: Search) {
     one.belief == other.belief
   }
 
+  claim if first.searched() returns one and second.searched() returns other { one == other }
+
   // So one is refused just when the other is.
   claim every square: Size { first.is_ruled_out(square) == second.is_ruled_out(square) }
+
+  dive.shuffling_keeps_the_parts(first.empty_dives, second.empty_dives)
+  coverage.order_is_ignored(
+    dive.parts_of(first.empty_dives),
+    dive.parts_of(second.empty_dives),
+    first.sight.misses.size,
+  )
 }

@@ -10,30 +10,13 @@ spec fn Prospects.gain(self, square: Int, dives: Int) -> Int {
   @squares.parts[square].value() * (scale - miss) * all_miss(miss, scale, dives, @dives_left)
 }
 
-proof fn one_more_miss(miss: Int, scale: Int, dives: Int, most: Int) {
-  require 0 <= miss <= scale, 0 <= dives < most
-  claim all_miss(miss, scale, dives + 1, most) * scale == all_miss(miss, scale, dives, most) * miss
-  claim all_miss(miss, scale, dives, most) >= 0
-}
-
-proof fn missing_is_at_most_certain(miss: Int, scale: Int, dives: Int, most: Int) {
-  require 0 <= miss <= scale, scale > 0, 0 <= dives <= most
-  decreases dives
-  claim all_miss(miss, scale, dives, most) <= big.power(scale, most)
-
-  if dives > 0 {
-    one_more_miss(miss, scale, dives - 1, most)
-    missing_is_at_most_certain(miss, scale, dives - 1, most)
-  }
-}
-
 proof fn gain_shrinks(given: Prospects, square: Int, dives: Int) {
   require 0 <= square < given.closed.size, 0 <= dives < given.dives_left
   claim given.gain(square, dives + 1) * given.sight.scale.value()
     == given.gain(square, dives) * given.sight.misses[square].value()
   claim given.gain(square, dives + 1) <= given.gain(square, dives)
 
-  one_more_miss(
+  detection.one_more_miss(
     given.sight.misses[square].value(),
     given.sight.scale.value(),
     dives,

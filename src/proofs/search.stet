@@ -1,0 +1,113 @@
+// Why the odds agree with how well the bay has been searched.
+part of search
+
+// now × (1 − in_all) = first × (1 − own), multiplied through by the four bottoms.
+spec fn agrees(
+  now: Odds,
+  outcome: Int,
+  in_all: Fraction,
+  first_top: Int,
+  first_bottom: Int,
+  own: Fraction,
+) -> Bool {
+  0 <= outcome < now.parts.size
+    and now.parts[outcome].value() * (in_all.bottom.value() - in_all.top.value())
+        * (first_bottom * own.bottom.value())
+      == first_top * (own.bottom.value() - own.top.value())
+        * (now.whole.value() * in_all.bottom.value())
+}
+
+pub spec fn Searched.agrees_on_squares(self, now: Odds, prior: Prior) -> Bool {
+  @squares.size == now.parts.size and every square, own in @squares {
+    agrees(now, square, @in_all, prior.of_square(square), prior.scale.value(), own)
+  }
+}
+
+pub spec fn Searched.agrees_on_accounts(self, now: Odds, weights: Odds) -> Bool {
+  @accounts.size == weights.parts.size and every account, own in @accounts {
+    agrees(now, account, @in_all, weights.parts[account].value(), weights.whole.value(), own)
+  }
+}
+
+pub proof fn reports_agree(entered: Search) {
+  claim if entered.outlook() returns outlook and entered.searched() returns searched {
+    searched.agrees_on_squares(outlook.belief.squares, entered.prior())
+      and searched.agrees_on_accounts(outlook.belief.accounts, entered.weights)
+  }
+}
+
+proof fn squares_agree(searched: Searched, now: Odds, prior: Prior, covered: Coverage) {
+  require searched.squares.size == covered.misses.size, now.parts.size == covered.misses.size
+  require searched.in_all.is_one_minus(
+    now.whole.value(),
+    prior.scale.value() * covered.scale.value(),
+  )
+  require every square, miss in covered.misses {
+    now.parts[square].value() == prior.of_square(square) * miss.value()
+      and searched.squares[square].is_one_minus(miss.value(), covered.scale.value())
+  }
+
+  claim searched.agrees_on_squares(now, prior)
+}
+
+proof fn account_agrees(
+  now: Odds,
+  account: Int,
+  in_all: Fraction,
+  weights: Odds,
+  own: Fraction,
+  spread: Odds,
+  prior: Prior,
+  covered: Coverage,
+) {
+  require 0 <= account < now.parts.size, account < weights.parts.size, account < prior.rows.size
+  require prior.square_count == covered.misses.size, spread.parts.size == covered.misses.size
+  require every square, part in spread.parts {
+    prior.rows[account][square].value() * (weights.whole.value() * spread.whole.value())
+      == weights.parts[account].value() * part.value() * prior.scale.value()
+  }
+
+  require now.parts[account].value() == covered.missed(prior.rows[account])
+  require in_all.is_one_minus(now.whole.value(), prior.scale.value() * covered.scale.value())
+  require own.is_one_minus(
+    covered.missed(spread.parts),
+    spread.whole.value() * covered.scale.value(),
+  )
+  claim agrees(now, account, in_all, weights.parts[account].value(), weights.whole.value(), own)
+
+  missed_keeps_proportion(
+    covered,
+    prior.rows[account],
+    weights.whole.value() * spread.whole.value(),
+    spread.parts,
+    weights.parts[account].value() * prior.scale.value(),
+  )
+}
+
+proof fn missed_keeps_proportion(
+  covered: Coverage,
+  row: [Nat],
+  row_factor: Int,
+  spread: [Nat],
+  spread_factor: Int,
+) {
+  require row.size == covered.misses.size, spread.size == row.size
+  require every square, cell in row {
+    cell.value() * row_factor == spread[square].value() * spread_factor
+  }
+
+  claim covered.missed(row) * row_factor == covered.missed(spread) * spread_factor
+
+  sum_scaled(
+    range_list(0, row.size),
+    row_factor,
+    at => row[at].value() * covered.misses[at].value(),
+    at => row[at].value() * row_factor * covered.misses[at].value(),
+  )
+  sum_scaled(
+    range_list(0, row.size),
+    spread_factor,
+    at => spread[at].value() * covered.misses[at].value(),
+    at => row[at].value() * row_factor * covered.misses[at].value(),
+  )
+}
