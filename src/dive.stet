@@ -68,6 +68,7 @@ pub proof fn shuffling_keeps_the_parts(dives: [Dive], shuffled: [Dive]) {
   require is_permutation(dives, shuffled)
   claim is_permutation(dives.flat_map(each => each.parts), shuffled.flat_map(each => each.parts))
 
+  // On each side, a part's count is a sum over the dives, and a sum ignores their order.
   prove every part: Part {
     dives.flat_map(each => each.parts).count_of(part)
       == shuffled.flat_map(each => each.parts).count_of(part)

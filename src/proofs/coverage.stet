@@ -97,10 +97,7 @@ proof fn product_without(factors: [Int], at: Int) {
   decreases factors.size
   claim product(factors) == product(factors.without(at)) * factors[at]
 
-  if at < factors.size - 1 {
-    product_without(factors[..factors.size - 1], at)
-    prove factors.without(at)[..factors.size - 2] == factors[..factors.size - 1].without(at)
-  }
+  if at < factors.size - 1 { product_without(factors[..factors.size - 1], at) }
 }
 
 proof fn product_ignores_order(factors: [Int], shuffled: [Int]) {
@@ -108,7 +105,6 @@ proof fn product_ignores_order(factors: [Int], shuffled: [Int]) {
   decreases factors.size
   claim product(factors) == product(shuffled)
 
-  permutation_size(factors, shuffled)
   if factors.last() is some(last) and shuffled.find(last) is some(at) {
     product_without(shuffled, at)
     product_ignores_order(factors[..factors.size - 1], shuffled.without(at))
@@ -121,8 +117,6 @@ proof fn square_ignores_order(parts: [Part], shuffled: [Part], square: Int) {
   claim tops(parts, square, 1) == tops(shuffled, square, 1)
   claim bottoms(parts, square, 1) == bottoms(shuffled, square, 1)
 
-  permutation_map(parts, shuffled, part => top_of(part, square, 1))
-  permutation_map(parts, shuffled, part => bottom_of(part, square, 1))
   product_ignores_order(
     parts.map(part => top_of(part, square, 1)),
     shuffled.map(part => top_of(part, square, 1)),
