@@ -42,6 +42,40 @@ The last command prints:
 
 A square's "Success" is the chance that its planned dives find the wreck. Percentages are rounded, so only the fractions are sure to total one, but 0% and 100% are always exact.
 
+`searched` shows how thoroughly you've looked:
+
+    out/dive empty bay.txt B2@30%+C2    # one swim over two squares, with murky water in B2
+    out/dive searched bay.txt
+
+That prints:
+
+    Empty dives: A1, B1, B2@3/10+C2
+    Dives left: 5 of 8
+
+    How well each square has been searched ([ ] closed)
+          A      B      C     D
+    1  100%  80.0%     0%    0%
+    2    0%  30.0%  50.0%  [0%]
+    3    0%     0%     0%    0%
+
+    Account                   Searched  Exactly
+    The sponge diver's story     60.0%  3/5
+    The harbor master's log      18.0%  9/50
+    Amphorae in a trawl net      10.0%  1/10
+    In all                       37.7%  113/300
+
+Each number is the chance that the dives so far would have found the wreck: if it lay in that square, if that account were true, or, for "In all", by the odds before any dive.
+
+## Writing a dive
+In the `empty` command and on an `empty` line, a dive is one word, and uses up one dive. It has one or more parts, joined by `+`. A part is a square, which may be followed by `@` and the chance that this dive would have spotted the wreck there.
+
+    B2                  a standard dive
+    B2@30%              one whose chance was 30%, whatever B2's detection is
+    B2@0                one that was abandoned
+    b1@1/4+B2+C1@0.1    one that crossed three squares
+
+A part without `@` follows the detection rows, even if you edit them later. A dive can't name a square twice. Planned dives are always standard ones, and `closed` takes only plain squares.
+
 ## The search file
 A search is one text file, in UTF-8, that you write in any editor:
 
@@ -77,10 +111,16 @@ These hold for any search, once its file has been read and before its report is 
 
 The odds:
 - The odds of the squares total exactly one, and so do the standings of the accounts.
-- Both are exactly what Bayes' rule gives for the weights, the accounts, the detection and the empty dives.
+- Both are exactly what Bayes' rule gives for the weights, the accounts, the detection and the empty dives, with each part's own chance where it has one.
 - They don't depend on the order of the dives, or on which squares are closed.
-- A square has no chance just when no account with any weight gives it one, or it had an empty dive whose detection was certain.
+- A square has no chance just when no account with any weight gives it one, or it had an empty dive whose chance there was certain.
 - A search is refused as a contradiction if that's so of every square, and never otherwise.
+
+How well the bay is searched:
+- A square's searched chance is one minus the chance that every dive there would have missed. An account's follows from those by its own odds, and "In all" by the odds before any dive.
+- They agree with the odds. For every square and account, odds now × (1 − "In all") = odds at first × (1 − its own searched chance).
+- They don't depend on the order of the dives, or on which squares are closed.
+- They're refused as a contradiction just when the odds are.
 
 The plan:
 - It has no dive in a closed square, and no more dives than are left. No other such plan is likelier to find the wreck, and its chance is worked out exactly.
@@ -95,12 +135,12 @@ Parts of the report are proved too. It ends by naming the square that was chosen
 As for the file, only `empty` changes one, in a single update, and what it saves begins with all that the file held. The text that it builds can be read as a search, and its report is the one for that text.
 
 ## What's only tested
-- **Reading the file,** including its numbers and the names of squares. The proofs start from the search that was read.
-- **The rest of the report:** which number is printed where, how its digits are written, how a square's name is spelled (even after "Dive next"), the marks on the map, and that fractions are in lowest terms. Whole reports are compared, character for character, with a slow model that tries every allocation. The generated searches have bays of many shapes, every way to write a number, ties and contradictions. One of 10,400 squares is compared with Python's fractions.
+- **Reading the file,** including its numbers, its dives and the names of squares. The proofs start from the search that was read, so it's only tested that a wrong dive is refused, and that the order of a dive's parts doesn't matter.
+- **The rest of the two reports:** the order and counts in "Empty dives", which number is printed where, how its digits are written, how a square's name is spelled (even after "Dive next"), the marks on the map, and that fractions are in lowest terms. Whole reports are compared, character for character, with a slow model that tries every allocation. The generated searches have bays of many shapes, every way to write a number, dives of several parts, ties and contradictions. One of 10,400 squares is compared with Python's fractions.
 - **That the saved file is the same search with just the new dives,** and that a refusal leaves the file as it was. This is tried on generated files, with different layouts and line endings.
 - **That `empty` saves all of its dives or none,** under simulated kills, power cuts and disk failures, and with commands that run at the same time.
 
 ## Where the proofs stop
 - Each division that should be exact is checked as it runs, and would stop the program if it weren't. So is the rule that a search's parts fit its bay.
-- The other proofs cover runs that finish. That reading a file and printing a report don't crash is only tested.
+- The other proofs cover runs that finish. That reading a file, working out the searched chances and printing a report don't crash is only tested.
 - Nothing limits time, memory or the stack, so a search with millions of dives may not finish in practice.
