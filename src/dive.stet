@@ -12,6 +12,9 @@ pub spec fn Part.is_certain(self, sight: Detection) -> Bool {
   own.top.value() == own.bottom.value()
 }
 
+// It was entered with a chance of zero. One that follows a detection of zero was still made.
+pub fn Part.was_abandoned(self) -> Bool { @chance is some(own) and own.top.is_zero() }
+
 pub type Dive { pub readonly parts: List<Part> }
   // The parts are in reading order, and no square is in two of them.
   claim every at in 1..@parts.size { @parts[at - 1].square < @parts[at].square }

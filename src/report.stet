@@ -18,7 +18,7 @@ pub fn write(entered: Search, outlook: Outlook) -> Text {
   }
 
   [
-    dives_so_far(entered),
+    dives_so_far(entered) + still_promised(entered),
     rounded_map(entered.bay, outlook),
     exact_map(entered.bay, outlook),
     standings(entered, outlook),
@@ -45,6 +45,15 @@ fn dives_so_far(entered: Search) -> Text {
 
   places = if dived.is_empty() { "none yet" } else { dived.join(", ") }
   "Empty dives: {places}\nDives left: {entered.dives_left()} of {entered.total_dives}\n"
+}
+
+fn still_promised(entered: Search) -> Text {
+  var names = List<Text>()
+  for square, is_promised in entered.promised_map() {
+    if is_promised { names.push(entered.bay.name(square)) }
+  }
+
+  if names.is_empty() { "" } else { "Still promised: {names.join(", ")}\n" }
 }
 
 fn rounded_map(bay: Grid, outlook: Outlook) -> Text {

@@ -70,3 +70,17 @@ test "dives are listed in order, and those that read alike are counted together"
     "Empty dives: A1, A1+B1 (2 times), A1@0, A1@1/2 (2 times), B1\nDives left: 0 of 7\n"
   )
 }
+
+test "each square that's still promised is listed once, in reading order" {
+  file =
+    "dives 3\ndetection\n1 1\n1 1\naccount 1 a\n1 1\n1 1\npromised A2 b1\npromised B2 a2\nempty B2"
+  expect report_of(file)
+    .starts_with("Empty dives: B2\nDives left: 2 of 3\nStill promised: B1, A2\n\nWhere")
+}
+
+test "a promise leaves no trace once it's kept, or ever in how well the bay is searched" {
+  file = "{two_squares}dives 3\nempty B1\n"
+  expect report_of("{file}promised B1") == report_of(file)
+  (plain, promised) = (search_file.parse(file), search_file.parse("{file}promised A1"))
+  expect write_searched(promised, promised.searched()) == write_searched(plain, plain.searched())
+}

@@ -20,6 +20,7 @@ pub data Search {
   accounts: List<Account>,
   weights: Odds,            // of the accounts, before any dive
   closed: List<Size>,       // squares that mustn't be dived
+  promised: List<Size>,     // squares that we've promised to visit, even if we now have
   empty_dives: List<Dive>,  // each dive that found nothing
   total_dives: Size,        // those that have been made, and those that are left
 }
@@ -28,6 +29,7 @@ pub data Search {
     and sight.misses.size == bay.square_count()
     and accounts.all(account => account.spread.parts.size == sight.misses.size)
     and closed.all(square => square < sight.misses.size)
+    and promised.all(square => square < sight.misses.size)
     and empty_dives.all(made => made.parts.all(part => part.square < sight.misses.size))
 
 // Where the search stands, and what to do next. `plan` counts each square's dives.
@@ -179,6 +181,19 @@ pub fn Search.closed_map(self) -> List<Bool> {
 
   var marks = List.filled(@bay.square_count(), false)
   for square in @closed { marks[square] = true }
+
+  marks
+}
+
+// Says of each square whether it has a promise that no dive has kept yet.
+pub fn Search.promised_map(self) -> List<Bool> {
+  var marks = List.filled(@bay.square_count(), false)
+  for square in @promised { marks[square] = true }
+  for made in @empty_dives {
+    for part in made.parts {
+      if not part.was_abandoned() { marks[part.square] = false }
+    }
+  }
 
   marks
 }

@@ -20,7 +20,7 @@ pub Mistake is Shown {
 data Entry { line: Int, keyword: Text, words: List<Text>, rows: List<Row> = [] }
 data Row { line: Int, words: List<Text> }
 
-const keywords: List<Text> = ["dives", "detection", "account", "closed", "empty"]
+const keywords: List<Text> = ["dives", "detection", "account", "closed", "empty", "promised"]
 
 // All the ways that Unicode has to end a line. CR LF is just one, so it comes before its halves.
 const line_ends: List<Text> = [
@@ -42,6 +42,7 @@ pub fn parse(text: Str) -> Search {
   (bay, sight) = parse_detection(only_entry(entries, "detection"))
   (accounts, weights) = parse_accounts(entries, bay)
   closed = parse_words(entries, "closed", (line, word) => parse_square(line, word, bay))
+  promised = parse_words(entries, "promised", (line, word) => parse_square(line, word, bay))
   empty_dives = parse_words(entries, "empty", (line, word) => parse_dive(line, word, bay))
   if empty_dives.size > total_dives {
     message =
@@ -49,7 +50,7 @@ pub fn parse(text: Str) -> Search {
     fail Mistake { line: none, message }
   }
 
-  Search { bay, sight, accounts, weights, closed, empty_dives, total_dives }
+  Search { bay, sight, accounts, weights, closed, promised, empty_dives, total_dives }
 }
 
 // Returns the file with one more line, for these empty dives.

@@ -66,7 +66,7 @@ test "entries may come in any order" {
 
 test "a line that's out of place is refused" {
   expect complaint("closed", "close")
-    == `line 13: "close" isn't one of dives, detection, account, closed, empty`
+    == `line 13: "close" isn't one of dives, detection, account, closed, empty, promised`
   expect complaint("closed b1", "closed b1\n1 2")
     == `line 14: a row of numbers belongs under "detection" or "account"`
   expect complaint("closed b1", "dives 4") == `line 13: this is a second "dives" line`
@@ -185,6 +185,14 @@ test "closed takes only plain squares, and a wrong dive names its line" {
   word = each("A1+B1", "B1@1")
   expect complaint("b1", word) == "line 13: \"{word}\" isn't a square from A1 to B2"
   expect complaint("A2", "A2+a2") == `line 14: "A2+a2" names a square twice`
+}
+
+test "promised takes its squares as closed does, with the same refusals" {
+  expect parse("promised b2 A1  # to the mayor\n{valid}\npromised B2").promised == [3, 0, 3]
+  wrong = each("", "C1", "A1 A3", "Β2", "A1+B1", "B1@1", "A1\n1 2")
+  expect complaint("b1", wrong) != "none"
+  expect complaint("closed b1", "promised {wrong}")
+    == complaint("b1", wrong).replace("closed", "promised")
 }
 
 fn dive_complaint(word: Str) -> Text {
