@@ -55,13 +55,22 @@ pub spec fn Prospects.one_dive(self, square: Int) -> Int {
   @squares.parts[square].value() * (@sight.scale.value() - @sight.misses[square].value())
 }
 
+// A single dive here is better than one in the other square, or as good and no later in the bay.
+pub spec fn Prospects.comes_before(self, square: Int, other: Int) -> Bool {
+  @one_dive(other) < @one_dive(square)
+    or (@one_dive(other) == @one_dive(square) and square <= other)
+}
+
 // A single dive here could find the wreck. No open square is better, and no earlier one is as good.
 pub spec fn Prospects.is_best_dive(self, square: Int) -> Bool {
-  @has_hope(square, 0) and every other, is_closed in @closed {
-    is_closed
-      or @one_dive(other) < @one_dive(square)
-      or (@one_dive(other) == @one_dive(square) and square <= other)
-  }
+  @has_hope(square, 0)
+    and every other, is_closed in @closed { is_closed or @comes_before(square, other) }
+}
+
+pub spec fn Prospects.is_best_dive_in(self, plan: [Size], square: Int) -> Bool {
+  0 <= square < plan.size
+    and plan[square] > 0
+    and every other, dives in plan { dives == 0 or @comes_before(square, other) }
 }
 
 // Gives each dive in turn to the square where it adds most, or the first of several that tie. That
@@ -108,7 +117,7 @@ pub fn Prospects.best_plan(self) -> List<Size> {
     // The first dive went to the best square, and no dive is ever taken back.
     invariant used == 0 or any square, dives in plan { dives > 0 and @is_best_dive(square) }
 
-    best = first_largest(gains)
+    best = first_largest(gains, _ => false)
     if used == @dives_left or gains[best].is_zero() {
       prove every rival: List<Size> {
         if @allows(rival) { @success(rival) <= @success(plan) }
@@ -143,17 +152,16 @@ pub fn Prospects.best_plan(self) -> List<Size> {
   }
 }
 
-// Returns the square where a single dive is likeliest to find the wreck. The best plan begins
-// there.
-pub fn Prospects.next_square(self) -> Size? {
-  claim (result is none)
-    == (@dives_left == 0 or every square in 0..@closed.size { not @has_hope(square, 0) })
-  claim if result is some(next) { @is_best_dive(next) }
-  claim if result is some(next) and @best_plan() returns plan { plan[next] > 0 }
-  claim never panics except [fraction.divide_exactly, "deep recursion"]
-  claim terminates
+// Returns the square in the plan where a single dive is likeliest to find the wreck, or the first
+// of several that tie.
+pub fn Prospects.next_square(self, plan: [Size]) -> Size? {
+  require plan.size == @closed.size
+  claim (result is none) == every dives in plan { dives == 0 }
+  claim if result is some(next) { @is_best_dive_in(plan, next) }
 
-  Prospects { ..self, dives_left: min(@dives_left, 1) }.best_plan().find(1)
+  chances = List.filled_by(plan.size, square => @count_one_dive(square))
+  best = first_largest(chances, square => plan[square] > 0)
+  if plan[best] > 0 { best } else { none }
 }
 
 // Returns the chance that this many dives in this square find the wreck.
@@ -193,26 +201,46 @@ fn Prospects.count_found(self, square: Size, dives: Size) -> Nat {
   @squares.parts[square].mul(seen)
 }
 
+fn Prospects.count_one_dive(self, square: Size) -> Nat {
+  require square < @closed.size
+  claim result.value() == @one_dive(square)
+
+  hit = @sight.scale.checked_sub(@sight.misses[square]) else panic("no miss is over the scale")
+  @squares.parts[square].mul(hit)
+}
+
 fn Prospects.first_gains(self) -> List<Nat> {
   claim result.size == @closed.size
   claim every square, gain in result { gain.value() == @gain(square, 0) }
 
   certainty = @sight.scale.pow(@dives_left)
   List.filled_by(@closed.size, square => {
-    hit = @sight.scale.checked_sub(@sight.misses[square]) else panic("no miss is over the scale")
-    if @closed[square] { Nat.zero() } else { @squares.parts[square].mul(hit).mul(certainty) }
+    if @closed[square] { Nat.zero() } else { @count_one_dive(square).mul(certainty) }
   })
 }
 
-fn first_largest(numbers: [Nat]) -> Size {
+// If any of the numbers are preferred, this chooses among just those.
+fn first_largest(numbers: [Nat], is_preferred: fn(Size) -> Bool) -> Size {
   require numbers.size > 0
   claim result < numbers.size
-  claim every number in numbers { number.value() <= numbers[result].value() }
-  claim every at in 0..result { numbers[at].value() < numbers[result].value() }
+  claim every at, number in numbers {
+    if is_preferred(at) != is_preferred(result) {
+      is_preferred(result)
+    } else {
+      number.value() < numbers[result].value()
+        or (number.value() == numbers[result].value() and result <= at)
+    }
+  }
 
   var best: Size = 0
   for at, number in numbers {
-    if number.compare(numbers[best]) > 0 { best = at }
+    is_better = if is_preferred(at) == is_preferred(best) {
+      number.compare(numbers[best]) > 0
+    } else {
+      is_preferred(at)
+    }
+
+    if is_better { best = at }
   }
 
   best

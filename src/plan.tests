@@ -10,6 +10,8 @@ fn prospects(weights: Str, chances: Str, dives_left: Size, closed: [Size] = []) 
   }
 }
 
+fn Prospects.next(self) -> Size? { @next_square(@best_plan()) }
+
 test "a dive goes where it's likeliest to find the wreck, not where the wreck is likeliest" {
   expect prospects("3 1", "10% 90%", 1).best_plan() == [0, 1]
 }
@@ -52,12 +54,19 @@ test "a plan's chance is the sum of its squares' chances" {
 test "the next dive is the best single one, even if another square gets more dives" {
   given = prospects("3 1", "10% 90%", 4)
   expect given.best_plan() == [3, 1]
-  expect given.next_square() == 1
-  expect prospects("3 1", "10% 90%", 0).next_square() is none
-  expect prospects("3 1", "10% 90%", 4, closed: [0, 1]).next_square() is none
+  expect given.next() == 1
+  expect prospects("3 1", "10% 90%", 0).next() is none
+  expect prospects("3 1", "10% 90%", 4, closed: [0, 1]).next() is none
 }
 
 test "the next dive passes over closed squares, and goes to the first of those that tie" {
-  expect prospects("9 1 2 1", "1 1/2 1/2 1", 2, closed: [0]).next_square() == 2
-  expect prospects("0 1 1", "1 0 1", 2, closed: [2]).next_square() is none
+  expect prospects("9 1 2 1", "1 1/2 1/2 1", 2, closed: [0]).next() == 2
+  expect prospects("0 1 1", "1 0 1", 2, closed: [2]).next() is none
+}
+
+test "the next dive is one of the plan's, however poor they are" {
+  given = prospects("9 0 1 2 0", "1 1 1 1/2 1", 3)
+  expect given.next_square([0, 1, 1, 1, 0]) == 2
+  expect given.next_square([0, 1, 0, 0, 2]) == 1
+  expect given.next_square([0, 0, 0, 0, 0]) is none
 }

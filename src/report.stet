@@ -9,11 +9,11 @@ const no_hope = "No dive in an open square could find the wreck.\n"
 
 pub fn write(entered: Search, outlook: Outlook) -> Text {
   // The line that the expedition acts on names the square that was chosen.
-  claim if outlook.prospects.next_square() is some(next) {
+  claim if outlook.next is some(next) {
     result.ends_with("\nDive next at {entered.bay.name(next)}.\n")
   }
 
-  claim if outlook.prospects.next_square() is none {
+  claim if outlook.next is none {
     result.ends_with(if outlook.prospects.dives_left == 0 { none_left } else { no_hope })
   }
 
@@ -116,17 +116,15 @@ fn searched_accounts(entered: Search, searched: Searched) -> Text {
 }
 
 fn allocation(bay: Grid, outlook: Outlook) -> Text {
-  claim if outlook.prospects.next_square() is some(next) {
-    result.ends_with("\nDive next at {bay.name(next)}.\n")
-  }
+  claim if outlook.next is some(next) { result.ends_with("\nDive next at {bay.name(next)}.\n") }
 
-  claim if outlook.prospects.next_square() is none {
+  claim if outlook.next is none {
     result == if outlook.prospects.dives_left == 0 { none_left } else { no_hope }
   }
 
   prospects = outlook.prospects
   if prospects.dives_left == 0 { return none_left }
-  next = prospects.next_square() else return no_hope
+  next = outlook.next else return no_hope
 
   var lines: List<List<Text>> = [["Plan", "Dives", "Success", "Exactly"]]
   for square, dives in outlook.plan {

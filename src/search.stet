@@ -32,8 +32,9 @@ pub data Search {
     and promised.all(square => square < sight.misses.size)
     and empty_dives.all(made => made.parts.all(part => part.square < sight.misses.size))
 
-// Where the search stands, and what to do next. `plan` counts each square's dives.
-pub data Outlook { belief: Belief, prospects: Prospects, plan: List<Size> }
+// Where the search stands, and what to do next. `plan` counts each square's dives, and `next` is
+// the square to begin with.
+pub data Outlook { belief: Belief, prospects: Prospects, plan: List<Size>, next: Size? }
 
 // The dives have ruled out every square, so something that was entered is wrong.
 pub data Contradiction {}
@@ -83,6 +84,21 @@ pub fn Search.outlook(self) -> Outlook {
     }
   }
 
+  // The next dive is the best single one in the plan, which is the best in any open square.
+  claim if succeeds and result.next is some(next) {
+    result.prospects.is_best_dive_in(result.plan, next) and result.prospects.is_best_dive(next)
+  }
+
+  claim if succeeds {
+    (result.next is none) == every dives in result.plan { dives == 0 }
+  }
+
+  claim if succeeds {
+    (result.next is none)
+      == (result.prospects.dives_left == 0
+        or every square in 0..result.plan.size { not result.prospects.has_hope(square, 0) })
+  }
+
   // The odds depend on the dives, and not on which squares are closed.
   claim if succeeds { belief.after_dives(@prior(), @coverage()) == result.belief }
 
@@ -94,7 +110,8 @@ pub fn Search.outlook(self) -> Outlook {
     dives_left: @dives_left(),
   }
 
-  Outlook { belief: updated, plan: prospects.best_plan(), prospects }
+  plan = prospects.best_plan()
+  Outlook { belief: updated, next: prospects.next_square(plan), plan, prospects }
 }
 
 // The chance that the dives so far would have found the wreck: if it lay in each square, if each
