@@ -7,8 +7,21 @@ import ./fraction { Fraction }
 import ./odds { Odds }
 
 // All that a plan depends on. Each list has an item for each square.
-pub data Prospects { squares: Odds, sight: Detection, closed: List<Bool>, dives_left: Size }
-  where sight.misses.size == squares.parts.size and closed.size == squares.parts.size
+pub data Prospects {
+  squares: Odds,
+  sight: Detection,
+  closed: List<Bool>,
+  promised: List<Bool>,  // there's a promise that no dive has kept yet
+  dives_left: Size,
+}
+  where sight.misses.size == squares.parts.size
+    and closed.size == squares.parts.size
+    and promised.size == squares.parts.size
+
+// No promise can send a dive to a closed square.
+pub fn Prospects.owes_dive(self, square: Int) -> Bool {
+  0 <= square < @closed.size and @promised[square] and not @closed[square]
+}
 
 // The chance that `dives` dives in this square find the wreck: it's there, and they don't all miss.
 // It's multiplied by `denominator`, which is the same for every square and every plan.
@@ -73,9 +86,10 @@ pub spec fn Prospects.is_best_dive_in(self, plan: [Size], square: Int) -> Bool {
     and every other, dives in plan { dives == 0 or @comes_before(square, other) }
 }
 
-// Gives each dive in turn to the square where it adds most, or the first of several that tie. That
-// is the best plan, because a square's next dive never adds more than its last one did. Dives that
-// would add nothing are left out.
+// Gives each dive in turn to the square where it adds most, or the first of several that tie. While
+// any squares are owed a dive, it chooses among just those. That is the best plan, because a
+// square's next dive never adds more than its last one did. Dives that would add nothing are left
+// out, unless they're owed.
 pub fn Prospects.best_plan(self) -> List<Size> {
   claim @allows(result)
   claim every rival: List<Size> {
@@ -99,6 +113,7 @@ pub fn Prospects.best_plan(self) -> List<Size> {
 
   var plan = List.filled(@closed.size, Size(0)), used: Size = 0
   var gains = @first_gains()
+  var waiting = List.filled_by(@closed.size, square => @owes_dive(square))
   loop {
     invariant used == plan.sum() and used <= @dives_left
     invariant every square, dives in plan { dives <= used and (dives == 0 or not @closed[square]) }
@@ -117,8 +132,8 @@ pub fn Prospects.best_plan(self) -> List<Size> {
     // The first dive went to the best square, and no dive is ever taken back.
     invariant used == 0 or any square, dives in plan { dives > 0 and @is_best_dive(square) }
 
-    best = first_largest(gains, _ => false)
-    if used == @dives_left or gains[best].is_zero() {
+    best = first_largest(gains, square => waiting[square])
+    if used == @dives_left or (gains[best].is_zero() and not waiting[best]) {
       prove every rival: List<Size> {
         if @allows(rival) { @success(rival) <= @success(plan) }
       } by {
@@ -147,6 +162,7 @@ pub fn Prospects.best_plan(self) -> List<Size> {
     prove if used == 0 { @is_best_dive(best) } by { largest_first_gain_is_best(self, best) }
     proof gain_shrinks(self, best, plan[best])
     gains[best] = fraction.divide_exactly(gains[best].mul(@sight.misses[best]), @sight.scale)
+    waiting[best] = false
     plan[best] += 1
     used += 1
   }

@@ -1,11 +1,18 @@
 import ./samples { detection_of, odds_of }
 
-fn prospects(weights: Str, chances: Str, dives_left: Size, closed: [Size] = []) -> Prospects {
+fn prospects(
+  weights: Str,
+  chances: Str,
+  dives_left: Size,
+  closed: [Size] = [],
+  promised: [Size] = [],
+) -> Prospects {
   squares = odds_of(weights)
   Prospects {
     squares,
     sight: detection_of(chances),
     closed: List.filled_by(squares.parts.size, square => closed.has(square)),
+    promised: List.filled_by(squares.parts.size, square => promised.has(square)),
     dives_left,
   }
 }
@@ -69,4 +76,32 @@ test "the next dive is one of the plan's, however poor they are" {
   expect given.next_square([0, 1, 1, 1, 0]) == 2
   expect given.next_square([0, 1, 0, 0, 2]) == 1
   expect given.next_square([0, 0, 0, 0, 0]) is none
+}
+
+test "a promised square gets a dive, even with no chance, and then none is spare for it" {
+  expect prospects("9 1", "1/2 1/2", 3, promised: [1]).best_plan() == [2, 1]
+  expect prospects("1 0 1", "1 1 0", 5, promised: [1, 2]).best_plan() == [1, 1, 1]
+}
+
+test "a promised dive is the square's first, and not one more than it would have had" {
+  expect prospects("9 1", "1/2 1/2", 5, promised: [each(0, 1)]).best_plan() == [4, 1]
+  expect prospects("1 1", "1/2 1/2", 3, promised: [1]).best_plan() == [2, 1]
+}
+
+test "a closed square gets no dive, even if it's promised" {
+  expect prospects("9 9 1", "1/2 1/2 1/2", 2, closed: [0], promised: [0]).best_plan() == [0, 2, 0]
+  expect prospects("9 9 1", "1 1 1", 1, closed: [0], promised: [0, 2]).best_plan() == [0, 0, 1]
+}
+
+test "with too few dives for the promises, the best promised squares get one each" {
+  four: List<Size> = [1, 2, 3, 4]
+  expect prospects("99 0 1 9 1", "1 1 1/2 1/2 1/2", 2, promised: four).best_plan()
+    == [0, 0, 1, 1, 0]
+  expect prospects("99 0 0 0 1", "1 1 1 1 1", 2, promised: four).best_plan() == [0, 1, 0, 0, 1]
+  expect prospects("99 1 1 1 1", "1 1 1 1 1", 0, promised: four).best_plan() == [0, 0, 0, 0, 0]
+}
+
+test "a promised square is dived next only if it's the best in the plan" {
+  expect prospects("1 9", "1/2 1/2", 2, promised: [0]).next() == 1
+  expect prospects("1 9", "1/2 1/2", 1, promised: [0]).next() == 0
 }

@@ -18,7 +18,7 @@ pub fn write(entered: Search, outlook: Outlook) -> Text {
   }
 
   [
-    dives_so_far(entered) + still_promised(entered),
+    dives_so_far(entered) + still_promised(entered.bay, outlook),
     rounded_map(entered.bay, outlook),
     exact_map(entered.bay, outlook),
     standings(entered, outlook),
@@ -47,10 +47,10 @@ fn dives_so_far(entered: Search) -> Text {
   "Empty dives: {places}\nDives left: {entered.dives_left()} of {entered.total_dives}\n"
 }
 
-fn still_promised(entered: Search) -> Text {
+fn still_promised(bay: Grid, outlook: Outlook) -> Text {
   var names = List<Text>()
-  for square, is_promised in entered.promised_map() {
-    if is_promised { names.push(entered.bay.name(square)) }
+  for square, is_promised in outlook.prospects.promised {
+    if is_promised { names.push(bay.name(square)) }
   }
 
   if names.is_empty() { "" } else { "Still promised: {names.join(", ")}\n" }

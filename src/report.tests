@@ -84,3 +84,12 @@ test "a promise leaves no trace once it's kept, or ever in how well the bay is s
   (plain, promised) = (search_file.parse(file), search_file.parse("{file}promised A1"))
   expect write_searched(promised, promised.searched()) == write_searched(plain, plain.searched())
 }
+
+test "a promise that the plan can't keep is still listed" {
+  closed = report_of("{two_squares}dives 2\nempty A1\nclosed B1\npromised B1")
+  expect closed.contains("\nStill promised: B1\n")
+  expect closed.ends_with("\nNo dive in an open square could find the wreck.\n")
+  spent = report_of("{two_squares}dives 1\nempty A1\npromised B1")
+  expect spent.contains("\nStill promised: B1\n")
+  expect spent.ends_with("\nNo dives are left.\n")
+}

@@ -107,6 +107,7 @@ pub fn Search.outlook(self) -> Outlook {
     squares: updated.squares,
     sight: @sight,
     closed: @closed_map(),
+    promised: @promised_map(),
     dives_left: @dives_left(),
   }
 
