@@ -106,6 +106,7 @@ pub data Draw {
   first: Story,
   others: [Story?; 3],
   dives: [Swim?; 6],
+  promised: [Pick?; 6],
   left: DivesLeft,
   style: Style,
 }
@@ -119,6 +120,7 @@ pub data Case {
   seabeds: List<Seabed>,
   accounts: List<Told>,
   dives: List<List<Leg>>,
+  promised: List<Int>,  // in any order, and perhaps repeated
   left: Int,
   style: Style,
 }
@@ -144,6 +146,7 @@ pub fn Draw.case_in(self, columns: Side, rows: Side) -> Case {
     seabeds: List.filled_by(count, square => @seabeds[square % 12]),
     accounts,
     dives: @dives.filter_map(dive => dive).map(dive => dive.legs(count)),
+    promised: @promised.filter_map(pick => pick).map(pick => pick % count),
     left: @left,
     style: @style,
   }
@@ -181,6 +184,10 @@ pub fn Case.file(self) -> Text {
   ]
   if closed.size > 0 {
     entries.push(@lines_of("closed", closed.map(square => @typed(square))))
+  }
+
+  if @promised.size > 0 {
+    entries.push(@lines_of("promised", @promised.map(square => @typed(square))))
   }
 
   if @dives.size > 0 {

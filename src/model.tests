@@ -109,11 +109,18 @@ fn success(case: Case, map: [Ratio], square: Int, dives: Int) -> Ratio {
   map[square].times(missed.complement())
 }
 
-// `dives` has the square of each dive, in reading order.
-data Allocation { dives: List<Int>, chance: Ratio }
+fn is_still_promised(case: Case, square: Int) -> Bool {
+  visits = case.dives.flat_map(legs => legs.filter(leg => leg.square == square))
+  case.promised.has(square) and visits.all(leg => leg.chance?.top == 0)
+}
 
-// Of two that are equally likely to succeed, the better has fewer dives, or else earlier squares.
+// `dives` has the square of each dive, in reading order. `kept` counts the promises that they keep.
+data Allocation { dives: List<Int>, kept: Int, chance: Ratio }
+
+// Promises come first. Of two that are then equally likely to succeed, the better has fewer dives,
+// or else earlier squares.
 fn Allocation.is_better_than(self, other: Allocation) -> Bool {
+  if @kept != other.kept { return @kept > other.kept }
   if @chance != other.chance { return @chance.is_above(other.chance) }
   if @dives.size != other.dives.size { return @dives.size < other.dives.size }
   @dives < other.dives
@@ -121,13 +128,14 @@ fn Allocation.is_better_than(self, other: Allocation) -> Bool {
 
 // Tries every way to share up to `left` dives among the open squares from this one on.
 fn best_allocation(case: Case, map: [Ratio], square: Int, left: Int) -> Allocation {
-  var best = Allocation { dives: [], chance: ratio(0, 1) }
+  var best = Allocation { dives: [], kept: 0, chance: ratio(0, 1) }
   if square == map.size or left == 0 { return best }
   most = if case.seabeds[square].is_closed { 0 } else { left }
   for here in 0..=most {
     rest = best_allocation(case, map, square + 1, left - here)
     tried = Allocation {
       dives: List.filled(here, square) + rest.dives,
+      kept: rest.kept + if here > 0 and is_still_promised(case, square) { 1 } else { 0 },
       chance: success(case, map, square, here).plus(rest.chance),
     }
 
@@ -184,6 +192,12 @@ fn dives_text(case: Case) -> Text {
   "Empty dives: {listed}\nDives left: {case.left} of {case.left + case.dives.size}\n"
 }
 
+fn promises_text(case: Case) -> Text {
+  squares = Set.of(case.promised).keys().sorted().filter(square => is_still_promised(case, square))
+  if squares.is_empty() { return "" }
+  "Still promised: {squares.map(square => case.name(square)).join(", ")}\n"
+}
+
 fn standings_text(case: Case, now: [Ratio]) -> Text {
   var rows: List<List<Text>> = [["Account", "At first", "Now", "Exactly"]]
   var waiting = List.filled_by(now.size, number => number)
@@ -199,8 +213,9 @@ fn standings_text(case: Case, now: [Ratio]) -> Text {
 
 fn plan_text(case: Case, map: [Ratio], plan: Allocation) -> Text {
   if case.left == 0 { return "No dives are left.\n" }
-  next = best_allocation(case, map, 0, 1).dives.first()
-    else return "No dive in an open square could find the wreck.\n"
+  next = plan.dives.first_where(one => {
+    plan.dives.all(other => not success(case, map, other, 1).is_above(success(case, map, one, 1)))
+  }) else return "No dive in an open square could find the wreck.\n"
 
   var rows: List<List<Text>> = [["Plan", "Dives", "Success", "Exactly"]]
   for same in plan.dives.chunks_by(square => square) {
@@ -230,7 +245,7 @@ pub fn expected_report(case: Case) -> Text? {
   })
 
   [
-    dives_text(case),
+    dives_text(case) + promises_text(case),
     "Where the wreck lies (* dive here, [ ] closed)\n{map_text(case, marked)}",
     "The same odds as exact fractions\n{map_text(case, map.map(chance => chance.written()))}",
     standings_text(case, joint.map(row => sum_of(row))),
@@ -295,6 +310,26 @@ test "the reports match the model, in any order of the dives" (draw: Draw) {
   expect printed(Case { ..case, dives: case.dives.reversed() }) == expected
   expect printed(Case { ..case, dives: case.dives.sorted_by(legs => sort_key(legs)) }) == expected
   expect printed(Case { ..case, dives: case.dives.map(legs => legs.reversed()) }) == expected
+}
+
+test "the reports match the model with no promises, and dive next at the best open square" (
+  draw: Draw,
+) {
+  case = Case { ..draw.case(), promised: [] }
+  reports = printed(case)
+  expect reports == expected_reports(case)
+  if joint_odds(case) is some(joint) {
+    map = List.filled_by(case.seabeds.size, square => sum_of(joint.map(row => row[square])))
+    if best_allocation(case, map, 0, min(case.left, 1)).dives is [best] {
+      expect (reports.0 else "").ends_with("\nDive next at {case.name(best)}.\n")
+    }
+  }
+}
+
+test "the reports match the model when the whole bay is promised" (draw: Draw) {
+  var case = draw.case()
+  case.promised = List.filled_by(case.seabeds.size, square => square)
+  expect printed(case) == expected_reports(case)
 }
 
 test "the reports match the model past column Z and row 9" (draw: Draw, is_wide: Bool) {
