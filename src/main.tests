@@ -369,3 +369,204 @@ test "a wrong dive is quoted as it was typed, and leaves the bay unsearched" wit
       """
   })
 }
+
+test "a promise has a dive until it's kept, which an abandoned dive doesn't do" with scenarios {
+  with_bay(() => {
+    write_file("bay", "dives 5\n\n{harbor}promised c1 B1\npromised C1\n")
+    expect output_of("show bay") == """
+      Empty dives: none yet
+      Dives left: 5 of 5
+      Still promised: B1, C1
+
+      Where the wreck lies (* dive here, [ ] closed)
+              A       B        C
+      1  *18.8%  *37.5%    *6.3%
+      2      0%  *25.0%  [12.5%]
+
+      The same odds as exact fractions
+            A    B     C
+      1  3/16  3/8  1/16
+      2     0  1/4   1/8
+
+      Account           At first    Now  Exactly
+      The sponge diver     75.0%  75.0%  3/4
+      The harbor log       25.0%  25.0%  1/4
+
+      Plan    Dives  Success  Exactly
+      A1          1    18.8%  3/16
+      B1          2    35.2%  45/128
+      C1          1     3.1%  1/32
+      B2          1    12.5%  1/8
+      In all      5    69.5%  89/128
+
+      Dive next at B1.
+
+      """
+    expect output_of("empty bay C1@0+B1") == """
+      Empty dives: B1+C1@0
+      Dives left: 4 of 5
+      Still promised: C1
+
+      Where the wreck lies (* dive here, [ ] closed)
+              A       B        C
+      1  *26.1%  *13.0%    *8.7%
+      2      0%  *34.8%  [17.4%]
+
+      The same odds as exact fractions
+            A     B     C
+      1  6/23  3/23  2/23
+      2     0  8/23  4/23
+
+      Account           At first    Now  Exactly
+      The sponge diver     75.0%  65.2%  15/23
+      The harbor log       25.0%  34.8%  8/23
+
+      Plan    Dives  Success  Exactly
+      A1          1    26.1%  6/23
+      B1          1     9.8%  9/92
+      C1          1     4.3%  1/23
+      B2          1    17.4%  4/23
+      In all      4    57.6%  53/92
+
+      Dive next at A1.
+
+      """
+    expect output_of("searched bay") == """
+      Empty dives: B1+C1@0
+      Dives left: 4 of 5
+
+      How well each square has been searched ([ ] closed)
+          A      B     C
+      1  0%  75.0%    0%
+      2  0%     0%  [0%]
+
+      Account           Searched  Exactly
+      The harbor log          0%  0
+      The sponge diver     37.5%  3/8
+      In all               28.1%  9/32
+
+      """
+    expect output_of("empty bay B2+C1@10%") == """
+      Empty dives: B1+C1@0, C1@1/10+B2
+      Dives left: 3 of 5
+
+      Where the wreck lies (* dive here, [ ] closed)
+              A       B        C
+      1  *31.9%  *16.0%     9.6%
+      2      0%  *21.3%  [21.3%]
+
+      The same odds as exact fractions
+             A      B      C
+      1  15/47  15/94   9/94
+      2      0  10/47  10/47
+
+      Account           At first    Now  Exactly
+      The sponge diver     75.0%  63.8%  30/47
+      The harbor log       25.0%  36.2%  17/47
+
+      Plan    Dives  Success  Exactly
+      A1          1    31.9%  15/47
+      B1          1    12.0%  45/376
+      B2          1    10.6%  5/47
+      In all      3    54.5%  205/376
+
+      Dive next at A1.
+
+      """
+  })
+}
+
+test "promises can take every dive, even in a square with no chance" with scenarios {
+  with_bay(() => {
+    write_file("bay", "dives 2\n\n{harbor}promised A2 C1\n")
+    expect output_of("show bay") == """
+      Empty dives: none yet
+      Dives left: 2 of 2
+      Still promised: C1, A2
+
+      Where the wreck lies (* dive here, [ ] closed)
+             A      B        C
+      1  18.8%  37.5%    *6.3%
+      2    *0%  25.0%  [12.5%]
+
+      The same odds as exact fractions
+            A    B     C
+      1  3/16  3/8  1/16
+      2     0  1/4   1/8
+
+      Account           At first    Now  Exactly
+      The sponge diver     75.0%  75.0%  3/4
+      The harbor log       25.0%  25.0%  1/4
+
+      Plan    Dives  Success  Exactly
+      C1          1     3.1%  1/32
+      A2          1       0%  0
+      In all      2     3.1%  1/32
+
+      Dive next at C1.
+
+      """
+  })
+}
+
+test "promised dives are planned when none could find the wreck, and the rest are spare"
+    with scenarios {
+  with_bay(() => {
+    write_file(
+      "bay",
+      "dives 4\n\ndetection\n  0  1/2  1/2\n\naccount 1 The harbor log\n  1  .  .\n\npromised C1 B1\n",
+    )
+    expect output_of("show bay") == """
+      Empty dives: none yet
+      Dives left: 4 of 4
+      Still promised: B1, C1
+
+      Where the wreck lies (* dive here, [ ] closed)
+            A    B    C
+      1  100%  *0%  *0%
+
+      The same odds as exact fractions
+         A  B  C
+      1  1  0  0
+
+      Account         At first   Now  Exactly
+      The harbor log      100%  100%  1
+
+      Plan    Dives  Success  Exactly
+      B1          1       0%  0
+      C1          1       0%  0
+      In all      2       0%  0
+      2 dives are spare, since no further dive could find the wreck.
+
+      Dive next at B1.
+
+      """
+  })
+}
+
+test "a wrong promise is refused by every command" with scenarios {
+  with_bay(() => {
+    word = each("D1", "B1+B2")
+    write_file("bay", "dives 5\n\n{harbor}promised B1 {word}\n")
+    message = "bay: line 16: \"{word}\" isn't a square from A1 to C2"
+    expect run_command(each("show bay", "searched bay")) == refusal(1, message)
+    expect run_command("empty bay A1") == refusal(1, "{message}; nothing was saved")
+  })
+}
+
+test "a dive is saved even if it leaves too few for the promises" with scenarios {
+  with_bay(() => {
+    write_file("bay", "dives 2\n\n{harbor}promised A2 C1 C2\n")
+    printed = output_of("empty bay B1")
+    expect printed.starts_with("Empty dives: B1\nDives left: 1 of 2\nStill promised: C1, A2, C2\n")
+    expect printed.ends_with("""
+
+      Plan    Dives  Success  Exactly
+      C1          1     4.3%  1/23
+      In all      1     4.3%  1/23
+
+      Dive next at C1.
+
+      """)
+  })
+}

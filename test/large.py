@@ -71,18 +71,44 @@ assert {line.split()[0]: Fraction(line.split()[-1]) for line in standings[1:]} =
     f"story{number}": sum(row) / total for number, row in enumerate(joint)
 }
 
-gains = [(-odds[square] * detection[square], square) for square in SQUARES if square not in closed]
-heapq.heapify(gains)
-dives, chance = {}, 0
-for _ in range(LEFT):
-    gain, square = gains[0]
-    heapq.heapreplace(gains, (gain * (1 - detection[square]), square))
-    dives[name(square)] = dives.get(name(square), 0) + 1
-    chance -= gain
-assert {line.split()[0]: int(line.split()[1]) for line in plan[1:-1]} == dives
-assert Fraction(plan[-1].split()[-1]) == chance
+
+def check_plan(plan, owed, left):
+    gains = {square: odds[square] * detection[square] for square in SQUARES if square not in closed}
+    first = sorted(owed, key=lambda square: (-gains[square], square))[:left]
+    dives = {name(square): 1 for square in first}
+    chance = sum(gains[square] for square in first)
+    for square in first:
+        gains[square] *= 1 - detection[square]
+
+    heap = [(-gain, square) for square, gain in gains.items()]
+    heapq.heapify(heap)
+    for _ in range(left - len(first)):
+        gain, square = heap[0]
+        heapq.heapreplace(heap, (gain * (1 - detection[square]), square))
+        dives[name(square)] = dives.get(name(square), 0) + 1
+        chance -= gain
+    assert {line.split()[0]: int(line.split()[1]) for line in plan[1:-1]} == dives
+    assert Fraction(plan[-1].split()[-1]) == chance
+
+
+check_plan(plan, owed=[], left=LEFT)
 
 _, _, table = run("searched", "bay")
 *searched, in_all = [Fraction(line.split()[-1]) for line in table[1:]]
 assert searched == [1 - sum(row) / (number + 1) for number, row in enumerate(joint)]
 assert in_all == 1 - total / sum(range(1, ACCOUNTS + 1))
+
+# With the whole bay promised, the squares where every dive was abandoned are still waiting.
+visited = {square for dive in made for square, own in dive.items() if own != 0}
+waiting = [square for square in SQUARES if square not in visited]
+owed = [square for square in waiting if square not in closed]
+assert 1 < len(owed) < min(len(waiting), LEFT)
+with open("bay") as file:
+    _, saved = file.read().split("\n", 1)
+for left in LEFT, len(owed) // 2:
+    with open("promised", "w") as file:
+        file.write(f"dives {len(made) + left}\n{saved}promised {' '.join(map(name, SQUARES))}")
+    heading, _, *same_odds, plan, _ = run("show", "promised")
+    assert heading[2:] == [f"Still promised: {', '.join(map(name, waiting))}"]
+    assert same_odds == [exact_map, standings]
+    check_plan(plan, owed, left)
