@@ -18,11 +18,6 @@ pub data Prospects {
     and closed.size == squares.parts.size
     and promised.size == squares.parts.size
 
-// No promise can send a dive to a closed square.
-pub fn Prospects.owes_dive(self, square: Int) -> Bool {
-  0 <= square < @closed.size and @promised[square] and not @closed[square]
-}
-
 // The chance that `dives` dives in this square find the wreck: it's there, and they don't all miss.
 // It's multiplied by `denominator`, which is the same for every square and every plan.
 pub spec fn Prospects.found(self, square: Int, dives: Int) -> Int {
@@ -45,6 +40,29 @@ pub spec fn Prospects.allows(self, plan: [Size]) -> Bool {
   plan.size == @closed.size
     and plan.sum() <= @dives_left
     and every square, dives in plan { dives <= @dives_left and (dives == 0 or not @closed[square]) }
+}
+
+// A promise is owed the first dive in its square, as long as that's open.
+pub spec fn Prospects.is_owed(self, square: Int, dive: Int) -> Bool {
+  dive == 1 and 0 <= square < @closed.size and @promised[square] and not @closed[square]
+}
+
+// Each square that's owed a dive has one, unless the dives ran out on other such squares.
+pub spec fn Prospects.keeps_promises(self, plan: [Size]) -> Bool {
+  @has_every_owed_dive(plan) or @spends_all_on_promises(plan)
+}
+
+pub spec fn Prospects.has_every_owed_dive(self, plan: [Size]) -> Bool {
+  every square, dives in plan { dives > 0 or not @is_owed(square, 1) }
+}
+
+pub spec fn Prospects.spends_all_on_promises(self, plan: [Size]) -> Bool {
+  plan.sum() == @dives_left
+    and every square, dives in plan { dives == 0 or @is_owed(square, dives) }
+}
+
+pub spec fn Prospects.owes_nothing(self) -> Bool {
+  every square in 0..@closed.size { not @is_owed(square, 1) }
 }
 
 // What a square's first, second or later dive adds to the chance of finding the wreck.
@@ -91,58 +109,97 @@ pub spec fn Prospects.is_best_dive_in(self, plan: [Size], square: Int) -> Bool {
 // square's next dive never adds more than its last one did. Dives that would add nothing are left
 // out, unless they're owed.
 pub fn Prospects.best_plan(self) -> List<Size> {
-  claim @allows(result)
+  claim @allows(result) and @keeps_promises(result)
   claim every rival: List<Size> {
-    if @allows(rival) { @success(rival) <= @success(result) }
+    if @allows(rival) and @keeps_promises(rival) { @success(rival) <= @success(result) }
   }
 
-  // No dive is assigned in vain, and none is left spare while it could find the wreck.
-  claim every square, dives in result { dives == 0 or @has_hope(square, dives - 1) }
+  // No promise is broken that could have been kept.
+  claim every rival: List<Size> {
+    if @allows(rival) and @has_every_owed_dive(rival) { @has_every_owed_dive(result) }
+  }
+
+  // Only an owed dive is assigned in vain, and none is left spare while it could find the wreck.
+  claim every square, dives in result {
+    dives == 0 or @is_owed(square, dives) or @has_hope(square, dives - 1)
+  }
+
   claim result.sum() == @dives_left
     or every square, dives in result { not @has_hope(square, dives) }
 
-  // A tie goes to the first square, so moving a dive to an earlier one always makes the plan worse.
+  // A tie goes to the first square, so moving a dive to an earlier one always makes the plan worse,
+  // or keeps fewer promises.
   claim every square, dives in result {
     dives == 0 or every earlier in 0..square {
-      @closed[earlier] or @added_by(earlier, result[earlier] + 1) < @added_by(square, dives)
+      @closed[earlier]
+        or (@is_owed(square, dives) and not @is_owed(earlier, result[earlier] + 1))
+        or @added_by(earlier, result[earlier] + 1) < @added_by(square, dives)
     }
   }
 
-  // A plan that has any dives has the best single one.
-  claim result.sum() == 0 or any square, dives in result { dives > 0 and @is_best_dive(square) }
+  // Unless dives are owed, a plan that has any has the best single one.
+  claim if @owes_nothing() {
+    result.sum() == 0 or any square, dives in result { dives > 0 and @is_best_dive(square) }
+  }
 
   var plan = List.filled(@closed.size, Size(0)), used: Size = 0
   var gains = @first_gains()
-  var waiting = List.filled_by(@closed.size, square => @owes_dive(square))
+  var waiting = List.filled_by(@closed.size, square => @promised[square] and not @closed[square])
   loop {
     invariant used == plan.sum() and used <= @dives_left
     invariant every square, dives in plan { dives <= used and (dives == 0 or not @closed[square]) }
     invariant every square, gain in gains { gain.value() == @gain(square, plan[square]) }
-
-    // Moving one dive to another square wouldn't help.
-    invariant every square, dives in plan {
-      dives == 0 or every gain in gains { gain.value() <= @gain(square, dives - 1) }
+    invariant every square, is_waiting in waiting {
+      is_waiting == @is_owed(square, plan[square] + 1)
     }
 
-    invariant every square, dives in plan { dives == 0 or @gain(square, dives - 1) > 0 }
+    // The dives that are owed come before all others.
     invariant every square, dives in plan {
-      dives == 0 or every earlier in 0..square { gains[earlier].value() < @gain(square, dives - 1) }
+      dives == 0
+        or @is_owed(square, dives)
+        or (@gain(square, dives - 1) > 0 and every is_waiting in waiting { not is_waiting })
+    }
+
+    // Moving one dive to another square wouldn't help, unless it kept fewer promises.
+    invariant every square, dives in plan {
+      dives == 0 or every other, gain in gains {
+        (@is_owed(square, dives) and not waiting[other])
+          or gain.value() < @gain(square, dives - 1)
+          or (gain.value() == @gain(square, dives - 1) and square <= other)
+      }
     }
 
     // The first dive went to the best square, and no dive is ever taken back.
-    invariant used == 0 or any square, dives in plan { dives > 0 and @is_best_dive(square) }
+    invariant if @owes_nothing() {
+      used == 0 or any square, dives in plan { dives > 0 and @is_best_dive(square) }
+    }
 
     best = first_largest(gains, square => waiting[square])
     if used == @dives_left or (gains[best].is_zero() and not waiting[best]) {
+      prove if waiting[best] { @spends_all_on_promises(plan) } else { @has_every_owed_dive(plan) }
       prove every rival: List<Size> {
-        if @allows(rival) { @success(rival) <= @success(plan) }
+        if @allows(rival) and @has_every_owed_dive(rival) { not waiting[best] }
       } by {
-        if @allows(rival) { no_rival_is_better(self, plan, rival, gains[best].value()) }
+        if @allows(rival) and @has_every_owed_dive(rival) and waiting[best] {
+          promises_leave_no_choice(self, rival, plan)
+        }
+      }
+
+      prove every rival: List<Size> {
+        if @allows(rival) and @keeps_promises(rival) { @success(rival) <= @success(plan) }
+      } by {
+        if @allows(rival) and @keeps_promises(rival) {
+          if not waiting[best] and @spends_all_on_promises(rival) {
+            promises_leave_no_choice(self, plan, rival)
+          }
+
+          no_rival_is_better(self, plan, rival, gains[best].value())
+        }
       }
 
       prove every square, dives in plan {
         (@gain(square, dives) > 0) == @has_hope(square, dives)
-          and (dives == 0 or @has_hope(square, dives - 1))
+          and (dives == 0 or @is_owed(square, dives) or @has_hope(square, dives - 1))
       } by {
         gain_is_hope(self, square, dives)
         if dives > 0 { gain_is_hope(self, square, dives - 1) }
@@ -150,7 +207,9 @@ pub fn Prospects.best_plan(self) -> List<Size> {
 
       prove every square, dives in plan {
         dives == 0 or every earlier in 0..square {
-          @closed[earlier] or @added_by(earlier, plan[earlier] + 1) < @added_by(square, dives)
+          @closed[earlier]
+            or (@is_owed(square, dives) and not @is_owed(earlier, plan[earlier] + 1))
+            or @added_by(earlier, plan[earlier] + 1) < @added_by(square, dives)
         }
       } by {
         if dives > 0 { earlier_squares_add_less(self, plan, square) }
@@ -159,7 +218,10 @@ pub fn Prospects.best_plan(self) -> List<Size> {
       return plan
     }
 
-    prove if used == 0 { @is_best_dive(best) } by { largest_first_gain_is_best(self, best) }
+    prove if used == 0 and @owes_nothing() { @is_best_dive(best) } by {
+      largest_first_gain_is_best(self, best)
+    }
+
     proof gain_shrinks(self, best, plan[best])
     gains[best] = fraction.divide_exactly(gains[best].mul(@sight.misses[best]), @sight.scale)
     waiting[best] = false

@@ -123,8 +123,7 @@ fn allocation(bay: Grid, outlook: Outlook) -> Text {
   }
 
   prospects = outlook.prospects
-  if prospects.dives_left == 0 { return none_left }
-  next = outlook.next else return no_hope
+  next = outlook.next else return if prospects.dives_left == 0 { none_left } else { no_hope }
 
   var lines: List<List<Text>> = [["Plan", "Dives", "Success", "Exactly"]]
   for square, dives in outlook.plan {

@@ -5,7 +5,7 @@ import big { Nat }
 import ./belief { Belief, Prior }
 import ./coverage { Coverage }
 import ./detection { Detection }
-import ./dive { Dive }
+import ./dive { Dive, Part }
 import ./fraction { Fraction }
 import ./grid { Grid }
 import ./odds { Odds }
@@ -64,7 +64,21 @@ pub fn Search.outlook(self) -> Outlook {
 
   claim if succeeds { @empty_dives.size + result.plan.sum() <= @total_dives }
 
-  // The plan is the best one for the updated odds, all the open squares and all the dives left.
+  // An open square's promise is never passed over for a spare dive, a second dive in some square,
+  // or a dive that nobody was promised.
+  claim if succeeds {
+    every square, dives in result.plan {
+      if dives == 0 and @is_still_promised(square) and not @closed.has(square) {
+        @empty_dives.size + result.plan.sum() == @total_dives
+          and every other, others in result.plan {
+            others == 0 or (others == 1 and @is_still_promised(other))
+          }
+      }
+    }
+  }
+
+  // The plan is the best one for the updated odds, all the open squares and all the dives left,
+  // among those that keep the promises.
   claim if succeeds {
     result.prospects.squares == result.belief.squares
       and result.prospects.sight == @sight
@@ -73,20 +87,29 @@ pub fn Search.outlook(self) -> Outlook {
   }
 
   claim if succeeds {
-    result.prospects.allows(result.plan) and result.plan == result.prospects.best_plan()
+    every square, is_promised in result.prospects.promised {
+      is_promised == @is_still_promised(square)
+    }
+  }
+
+  claim if succeeds {
+    result.prospects.allows(result.plan)
+      and result.prospects.keeps_promises(result.plan)
+      and result.plan == result.prospects.best_plan()
   }
 
   claim if succeeds {
     every rival: List<Size> {
-      if result.prospects.allows(rival) {
+      if result.prospects.allows(rival) and result.prospects.keeps_promises(rival) {
         result.prospects.success(rival) <= result.prospects.success(result.plan)
       }
     }
   }
 
-  // The next dive is the best single one in the plan, which is the best in any open square.
+  // The next dive is the best single one in the plan, and in any open square unless dives are owed.
   claim if succeeds and result.next is some(next) {
-    result.prospects.is_best_dive_in(result.plan, next) and result.prospects.is_best_dive(next)
+    result.prospects.is_best_dive_in(result.plan, next)
+      and (not result.prospects.owes_nothing() or result.prospects.is_best_dive(next))
   }
 
   claim if succeeds {
@@ -95,11 +118,12 @@ pub fn Search.outlook(self) -> Outlook {
 
   claim if succeeds {
     (result.next is none)
-      == (result.prospects.dives_left == 0
-        or every square in 0..result.plan.size { not result.prospects.has_hope(square, 0) })
+      == (result.prospects.dives_left == 0 or every square in 0..result.plan.size {
+        not result.prospects.has_hope(square, 0) and not result.prospects.is_owed(square, 1)
+      })
   }
 
-  // The odds depend on the dives, and not on which squares are closed.
+  // The odds depend on the dives, and not on which squares are closed or promised.
   claim if succeeds { belief.after_dives(@prior(), @coverage()) == result.belief }
 
   updated = belief.after_dives(@prior(), @coverage()) else fail Contradiction {}
@@ -205,10 +229,24 @@ pub fn Search.closed_map(self) -> List<Bool> {
 
 // Says of each square whether it has a promise that no dive has kept yet.
 pub fn Search.promised_map(self) -> List<Bool> {
+  claim result.size == @bay.columns * @bay.rows
+  claim every square, is_promised in result { is_promised == @is_still_promised(square) }
+
   var marks = List.filled(@bay.square_count(), false)
   for square in @promised { marks[square] = true }
-  for made in @empty_dives {
-    for part in made.parts {
+  for at, made in @empty_dives {
+    invariant every square, mark in marks {
+      mark
+        == (@promised.has(square)
+          and every done in @empty_dives[..at] { not visits(done.parts, square) })
+    }
+
+    spec before = marks
+    for place, part in made.parts {
+      invariant every square, mark in marks {
+        mark == (before[square] and not visits(made.parts[..place], square))
+      }
+
       if not part.was_abandoned() { marks[part.square] = false }
     }
   }
@@ -244,6 +282,19 @@ pub spec fn Search.had_certain_dive(self, square: Int) -> Bool {
   }
 }
 
+pub spec fn Search.is_still_promised(self, square: Int) -> Bool {
+  0 <= square < @sight.misses.size
+    and @promised.has(square)
+    and every made in @empty_dives { not visits(made.parts, square) }
+}
+
+// One of the parts is in this square, and wasn't entered with a chance of zero.
+spec fn visits(parts: [Part], square: Int) -> Bool {
+  any part in parts {
+    part.square == square and not (part.chance is some(own) and own.top.value() == 0)
+  }
+}
+
 // What was believed before any dive, from the weights and the accounts as they were entered.
 pub fn Search.prior(self) -> Prior {
   claim result.rows.size == @accounts.size and result.square_count == @bay.columns * @bay.rows
@@ -263,7 +314,8 @@ pub fn Search.prior(self) -> Prior {
   Prior(@weights, @accounts.map(account => account.spread), @bay.square_count())
 }
 
-// Entering the same dives in another order, or closing other squares, changes none of the odds.
+// Entering the same dives in another order, or closing or promising other squares, changes none
+// of the odds.
 pub proof fn order_and_closing_are_ignored(first: Search, second: Search) {
   require is_permutation(first.empty_dives, second.empty_dives)
   require first.bay == second.bay, first.sight == second.sight

@@ -50,16 +50,33 @@ proof fn largest_first_gain_is_best(given: Prospects, square: Int) {
 
 proof fn earlier_squares_add_less(given: Prospects, plan: [Size], square: Int) {
   require given.allows(plan), 0 <= square < plan.size, plan[square] > 0
-  require every earlier in 0..square {
-    given.gain(earlier, plan[earlier]) < given.gain(square, plan[square] - 1)
-  }
-
   claim every earlier in 0..square {
     given.closed[earlier]
+      or given.gain(earlier, plan[earlier]) >= given.gain(square, plan[square] - 1)
       or given.added_by(earlier, plan[earlier] + 1) < given.added_by(square, plan[square])
   } by {
     if not given.closed[earlier] { gain_is_what_a_dive_adds(given, earlier, plan[earlier]) }
   }
+}
+
+// If the promises take every dive, no other plan can have all the dives that are owed.
+proof fn promises_leave_no_choice(given: Prospects, full: [Size], spent: [Size]) {
+  require given.allows(full), given.has_every_owed_dive(full)
+  require given.allows(spent), given.spends_all_on_promises(spent)
+  claim every square, dives in full { spent[square] == dives }
+
+  totals_keep_order(spent, full, full.size)
+}
+
+proof fn totals_keep_order(fewer: [Size], more: [Size], end: Int) {
+  require fewer.size == more.size, 0 <= end <= more.size
+  require every square, dives in more { fewer[square] <= dives }
+  decreases end
+  claim fewer[..end].sum() <= more[..end].sum()
+  claim fewer[..end].sum() < more[..end].sum()
+    or every square in 0..end { fewer[square] == more[square] }
+
+  if end > 0 { totals_keep_order(fewer, more, end - 1) }
 }
 
 // What a square's dives find, less a price for each of them.
@@ -96,15 +113,21 @@ proof fn fewer_dives_do_not_pay(given: Prospects, square: Int, dives: Int, fewer
   }
 }
 
-// At this price, the plan makes the most profit in each square. A rival can't save on the price,
+// Any dive that the rival adds to the plan is worth at most the price, and any that it takes away
+// is worth at least that.
+spec fn Prospects.is_fair_price(self, plan: [Size], rival: [Size], price: Int) -> Bool {
+  rival.size == plan.size and every square, dives in plan {
+    (rival[square] <= dives or @gain(square, dives) <= price)
+      and (rival[square] >= dives or @gain(square, dives - 1) >= price)
+  }
+}
+
+// At this price, the plan makes as much profit in each square. A rival can't save on the price,
 // either because the plan has as many dives as are allowed or because they're free.
 proof fn no_rival_is_better(given: Prospects, plan: [Size], rival: [Size], price: Int) {
   require given.allows(plan), given.allows(rival)
   require price == 0 or (price > 0 and plan.sum() == given.dives_left)
-  require every square, dives in plan {
-    given.gain(square, dives) <= price and (dives == 0 or given.gain(square, dives - 1) >= price)
-  }
-
+  require given.is_fair_price(plan, rival, price)
   claim given.success(rival) <= given.success(plan)
 
   profit_so_far(given, plan, rival, price, plan.size)
@@ -126,10 +149,7 @@ proof fn profit_of_next_square(given: Prospects, plan: [Size], price: Int, squar
 
 proof fn profit_so_far(given: Prospects, plan: [Size], rival: [Size], price: Int, end: Int) {
   require given.allows(plan), given.allows(rival), 0 <= end <= plan.size
-  require every square, dives in plan {
-    given.gain(square, dives) <= price and (dives == 0 or given.gain(square, dives - 1) >= price)
-  }
-
+  require given.is_fair_price(plan, rival, price)
   decreases end
   claim given.profit_up_to(rival, price, end) <= given.profit_up_to(plan, price, end)
 
