@@ -64,19 +64,6 @@ proof fn promises_leave_no_choice(given: Prospects, full: [Size], spent: [Size])
   require given.allows(full), given.has_every_owed_dive(full)
   require given.allows(spent), given.spends_all_on_promises(spent)
   claim every square, dives in full { spent[square] == dives }
-
-  totals_keep_order(spent, full, full.size)
-}
-
-proof fn totals_keep_order(fewer: [Size], more: [Size], end: Int) {
-  require fewer.size == more.size, 0 <= end <= more.size
-  require every square, dives in more { fewer[square] <= dives }
-  decreases end
-  claim fewer[..end].sum() <= more[..end].sum()
-  claim fewer[..end].sum() < more[..end].sum()
-    or every square in 0..end { fewer[square] == more[square] }
-
-  if end > 0 { totals_keep_order(fewer, more, end - 1) }
 }
 
 // What a square's dives find, less a price for each of them.
