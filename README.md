@@ -74,7 +74,18 @@ In the `empty` command and on an `empty` line, a dive is one word, and uses up o
     B2@0                one that was abandoned
     b1@1/4+B2+C1@0.1    one that crossed three squares
 
-A part without `@` follows the detection rows, even if you edit them later. A dive can't name a square twice. Planned dives are always standard ones, and `closed` takes only plain squares.
+A part without `@` follows the detection rows, even if you edit them later. A dive can't name a square twice. Planned dives are always standard ones, and `closed` and `promised` take only plain squares.
+
+## Promising a square
+If you've promised to look at some squares, add a line such as `promised C1 A2` to the file. Until those promises are kept, `show` and `empty` list them under "Dives left":
+
+    Empty dives: B1 (2 times)
+    Dives left: 4 of 6
+    Still promised: C1, A2
+
+The plan gives each of them a dive, even one with no chance, and puts the other dives where the whole plan is likeliest to succeed. "Dive next" is the best single dive in that plan. Any empty dive with a part in the square keeps its promise, unless that part was entered with a chance of zero, as in `C1@0`.
+
+A promised square that's closed gets no dive. If too few dives are left for all the promises, each goes to a different promised square, the best first. Either way, a square that's left out is still listed, but has no star on the map.
 
 ## The search file
 A search is one text file, in UTF-8, that you write in any editor:
@@ -94,13 +105,14 @@ A search is one text file, in UTF-8, that you write in any editor:
       .  1  1
 
     closed C2            # keeps its probability, but gets no dives
+    promised C1 A2       # each gets a dive in the plan, whatever its odds
     empty B1 B1          # two fruitless dives
 
 - The rows under `detection` give the bay its size. Squares are named as in a spreadsheet, in Latin letters.
 - `account` takes a weight and a name, and its rows say where the wreck is if that account is true. Weights are relative, and so are the numbers in one account's rows.
 - A number is written as `3`, `3/4`, `0.75` or `75%`. In a row, `.` is zero.
 - `#` begins a comment, except on an `account` line.
-- `dive empty` adds an `empty` line. To take back a dive, close or reopen a square, or change an account, edit the file.
+- `dive empty` adds an `empty` line. To take back a dive, close or reopen a square, make or drop a promise, or change an account, edit the file.
 
 The exit code is 1 for a mistake in the search, 2 for a wrong command line or a file that can't be read or saved, and 3 if the report couldn't be written.
 
@@ -112,21 +124,25 @@ These hold for any search, once its file has been read and before its report is 
 The odds:
 - The odds of the squares total exactly one, and so do the standings of the accounts.
 - Both are exactly what Bayes' rule gives for the weights, the accounts, the detection and the empty dives, with each part's own chance where it has one.
-- They don't depend on the order of the dives, or on which squares are closed.
+- They don't depend on the order of the dives, or on which squares are closed or promised.
 - A square has no chance just when no account with any weight gives it one, or it had an empty dive whose chance there was certain.
 - A search is refused as a contradiction if that's so of every square, and never otherwise.
 
 How well the bay is searched:
 - A square's searched chance is one minus the chance that every dive there would have missed. An account's follows from those by its own odds, and "In all" by the odds before any dive.
 - They agree with the odds. For every square and account, odds now × (1 − "In all") = odds at first × (1 − its own searched chance).
-- They don't depend on the order of the dives, or on which squares are closed.
+- They don't depend on the order of the dives, or on which squares are closed or promised.
 - They're refused as a contradiction just when the odds are.
 
 The plan:
-- It has no dive in a closed square, and no more dives than are left. No other such plan is likelier to find the wreck, and its chance is worked out exactly.
-- Each of its dives could find the wreck, and a dive is left spare only if it couldn't in any open square.
-- A tie goes to the first square in reading order.
-- The square for "Dive next" is open, and is in the plan. No single dive in another open square is likelier to succeed, and none in an earlier one is as likely. There's no such square just when no dive is left, or none in an open square could find the wreck.
+- It has no dive in a closed square, and no more dives than are left.
+- A square is still promised just when it was promised, and any empty dive's part there was entered with a chance of zero.
+- The plan has a dive in each open square that's still promised, if enough dives are left. If not, each dive that's left goes to a different one of those squares.
+- No other plan that follows those rules is likelier to find the wreck, and the plan's chance is worked out exactly.
+- Each of its dives could find the wreck, apart from the first in a promised square. A dive is left spare only if it couldn't in any open square.
+- A tie goes to the first square in reading order, unless that would keep fewer promises.
+- The square for "Dive next" is in the plan. No single dive in another of the plan's squares is likelier to succeed, and none in an earlier one is as likely. If no open square is still promised, that holds against every open square.
+- There's no "Dive next" just when the plan has no dives. That's when no dive is left, or no open square is still promised and no dive in an open square could find the wreck.
 
 Updating the odds, allocating the dives, working out their chances and choosing the next one all come to an end and don't crash, apart from the limits in the last section.
 
@@ -135,8 +151,8 @@ Parts of the report are proved too. It ends by naming the square that was chosen
 As for the file, only `empty` changes one, in a single update, and what it saves begins with all that the file held. The text that it builds can be read as a search, and its report is the one for that text.
 
 ## What's only tested
-- **Reading the file,** including its numbers, its dives and the names of squares. The proofs start from the search that was read, so it's only tested that a wrong dive is refused, and that the order of a dive's parts doesn't matter.
-- **The rest of the two reports:** the order and counts in "Empty dives", which number is printed where, how its digits are written, how a square's name is spelled (even after "Dive next"), the marks on the map, and that fractions are in lowest terms. Whole reports are compared, character for character, with a slow model that tries every allocation. The generated searches have bays of many shapes, every way to write a number, dives of several parts, ties and contradictions. One of 10,400 squares is compared with Python's fractions.
+- **Reading the file,** including its numbers, its dives, its promises and the names of squares. The proofs start from the search that was read, so it's only tested that a wrong dive or promise is refused, and that the order of a dive's parts doesn't matter.
+- **The rest of the two reports:** the order and counts in "Empty dives", the "Still promised" line, which number is printed where, how its digits are written, how a square's name is spelled (even after "Dive next"), the marks on the map, and that fractions are in lowest terms. Whole reports are compared, character for character, with a slow model that tries every allocation. The generated searches have bays of many shapes, every way to write a number, dives of several parts, promises, ties and contradictions. One of 10,400 squares is compared with Python's fractions.
 - **That the saved file is the same search with just the new dives,** and that a refusal leaves the file as it was. This is tried on generated files, with different layouts and line endings.
 - **That `empty` saves all of its dives or none,** under simulated kills, power cuts and disk failures, and with commands that run at the same time.
 
