@@ -132,31 +132,36 @@ How well the bay is searched:
 - A square's searched chance is one minus the chance that every dive there would have missed. An account's follows from those by its own odds, and "In all" by the odds before any dive.
 - They agree with the odds. For every square and account, odds now × (1 − "In all") = odds at first × (1 − its own searched chance).
 - They don't depend on the order of the dives, or on which squares are closed or promised.
-- They're refused as a contradiction just when the odds are.
+- `searched` refuses a search as a contradiction just when `show` does.
 
 The plan:
 - It has no dive in a closed square, and no more dives than are left.
-- A square is still promised just when it was promised, and any empty dive's part there was entered with a chance of zero.
+- A promised square stays promised until an empty dive has a part there. A part that was entered with a chance of zero, as in `C1@0`, doesn't count.
 - The plan has a dive in each open square that's still promised, if enough dives are left. If not, each dive that's left goes to a different one of those squares.
 - No other plan that follows those rules is likelier to find the wreck, and the plan's chance is worked out exactly.
-- Each of its dives could find the wreck, apart from the first in a promised square. A dive is left spare only if it couldn't in any open square.
+- Each planned dive has some chance of finding the wreck, unless it's there to keep a promise. A dive is left spare only if it would add no chance in any open square.
 - A tie goes to the first square in reading order, unless that would keep fewer promises.
-- The square for "Dive next" is in the plan. No single dive in another of the plan's squares is likelier to succeed, and none in an earlier one is as likely. If no open square is still promised, that holds against every open square.
-- There's no "Dive next" just when the plan has no dives. That's when no dive is left, or no open square is still promised and no dive in an open square could find the wreck.
+- "Dive next" is the square in the plan where a single dive is likeliest to succeed, or the first of those that tie. If no open square is still promised, it's also the best of all the open squares.
+- There's a "Dive next" just when the plan has a dive. The plan has one whenever a dive is left that could find the wreck, or keep a promise, in an open square.
 
 Updating the odds, allocating the dives, working out their chances and choosing the next one all come to an end and don't crash, apart from the limits in the last section.
 
-Parts of the report are proved too. It ends by naming the square that was chosen for "Dive next", or by saying why there's none. The ranking of the accounts has each once, likeliest first, with ties in the file's order. A chance is rounded to the nearest tenth of a percent, with halves going up, and is written as 0% or 100% just when that's exact.
+The report of `show` and `empty`:
+- It ends by naming the square that was chosen for "Dive next", or by saying why there's none.
+- The accounts are ranked likeliest first, each once, with ties in the file's order. That the table follows this ranking is only tested.
+- A chance is written as 0% or 100% just when that's exact. Any other is rounded to the nearest tenth of a percent, with halves going up.
 
-As for the file, only `empty` changes one, in a single update, and what it saves begins with all that the file held. The text that it builds can be read as a search, and its report is the one for that text.
+The file:
+- Only `empty` changes it, and it saves once at most. What it saves begins with all that it read from the file.
+- The new text that `empty` prepares can be read as a search, and the report that it prepares is the one for that search. That it then saves just that text, and prints that report, is only tested.
 
 ## What's only tested
 - **Reading the file,** including its numbers, its dives, its promises and the names of squares. The proofs start from the search that was read, so it's only tested that a wrong dive or promise is refused, and that the order of a dive's parts doesn't matter.
-- **The rest of the two reports:** the order and counts in "Empty dives", the "Still promised" line, which number is printed where, how its digits are written, how a square's name is spelled (even after "Dive next"), the marks on the map, and that fractions are in lowest terms. Whole reports are compared, character for character, with a slow model that tries every allocation. The generated searches have bays of many shapes, every way to write a number, dives of several parts, promises, ties and contradictions. One of 10,400 squares is compared with Python's fractions.
+- **The rest of the two reports:** the order and counts in "Empty dives", the "Still promised" line, which number is printed where, how its digits (or `<0.1%` and `>99.9%`) are written, how a square's name is spelled (even after "Dive next"), the marks on the map, and that fractions are in lowest terms. Whole reports are compared, character for character, with a slow model that tries every allocation. The generated searches have bays of many shapes, every way to write a number, dives of several parts, promises, ties and contradictions. One of 10,400 squares is compared with Python's fractions.
 - **That the saved file is the same search with just the new dives,** and that a refusal leaves the file as it was. This is tried on generated files, with different layouts and line endings.
 - **That `empty` saves all of its dives or none,** under simulated kills, power cuts and disk failures, and with commands that run at the same time.
 
 ## Where the proofs stop
-- Each division that should be exact is checked as it runs, and would stop the program if it weren't. So is the rule that a search's parts fit its bay.
-- The other proofs cover runs that finish. That reading a file, working out the searched chances and printing a report don't crash is only tested.
+- Each division that should be exact is checked as it runs, and would stop the program if it weren't. So is the rule that a search's rows and squares fit its bay.
+- It's only tested that reading a file, working out the searched chances and printing a report don't crash. What's proved of them holds for runs that finish.
 - Nothing limits time, memory or the stack, so a search with millions of dives may not finish in practice.
