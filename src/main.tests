@@ -570,3 +570,27 @@ test "a dive is saved even if it leaves too few for the promises" with scenarios
       """)
   })
 }
+
+fn expect_every_command_refuses(file: Str, message: Str) {
+  with_bay(() => {
+    write_file("bay", file)
+    expect run_command("show bay") == refusal(1, "bay: {message}")
+    expect run_command("searched bay") == refusal(1, "bay: {message}")
+    expect run_command("empty bay A1") == refusal(1, "bay: {message}; nothing was saved")
+    expect read_file("bay") == file
+  })
+}
+
+test "a weight that has lost its % is refused" with scenarios {
+  expect_every_command_refuses(
+    "dives 3\ndetection\n  1/2  1/2\naccount 60% Log\n  1  .\naccount 40 Diver\n  .  1\n",
+    `line 6: "40" has no %, but another weight has one`,
+  )
+}
+
+test "a number in an account's rows that has lost its % is refused" with scenarios {
+  expect_every_command_refuses(
+    "dives 3\ndetection\n  1/2  1/2\n  1/2  1/2\naccount 1 Log\n  1    .\n  80%  19%\n",
+    `line 6: "1" has no %, but another number in this account's rows has one`,
+  )
+}
