@@ -26,6 +26,11 @@ pub table Number | text: Str | top: Int | bottom: Int {
   many           | "1999"    | 1999     | 1
 }
 
+pub fn Number.is_percentage(self) -> Bool { @text.has('%') }
+
+// Beside a percentage, this looks like one that has lost its sign.
+pub fn Number.is_bare(self) -> Bool { not @is_percentage() and @top >= @bottom }
+
 pub type Chance = Number where it.top <= it.bottom
 pub type Side = Int where 1 <= it <= 30
 type Columns = Int where 1 <= it <= 4
@@ -93,6 +98,7 @@ pub data Style {
   has_byte_order_mark: Bool,
   has_tabs: Bool,
   has_dots: Bool,
+  prefers_percentages: Bool,
   has_lower_case: Bool,
   has_line_per_square: Bool,
   ending: Ending,
@@ -174,12 +180,16 @@ pub fn Case.typed_dive(self, legs: [Leg]) -> Text {
 
 pub fn Case.file(self) -> Text {
   closed = List.filled_by(@seabeds.size, at => at).filter(square => @seabeds[square].is_closed)
-  accounts = @accounts.map(
-    account => "account {account.weight.text} {account.name}\n{@rows_of(account.shares)}"
-  )
+  weights = @unmixed(@accounts.map(account => account.weight))
+  accounts = List.filled_by(@accounts.size, at => {
+    shares = @accounts[at].shares
+    "account {weights[at]} {@accounts[at].name}\n{@rows_of(shares, @unmixed(shares))}"
+  })
+
+  chances: List<Number> = @seabeds.map(seabed => seabed.chance)
   var entries: List<Text> = [
     "dives {@dives.size + @left}",
-    "detection\n{@rows_of(@seabeds.map(seabed => seabed.chance))}",
+    "detection\n{@rows_of(chances, chances.map(chance => copy chance.text))}",
     accounts.join("\n\n"),
   ]
   if closed.size > 0 {
@@ -211,8 +221,27 @@ fn with_line_ends(text: Str, ends: LineEnds) -> Text {
   joined
 }
 
-fn Case.rows_of(self, numbers: [Number]) -> Text {
-  words = numbers.map(number => if @style.has_dots and number.top == 0 { "." } else { number.text })
+// Writes the weights, or one account's numbers. If there are both percentages and bare numbers, one
+// kind is written another way, with the same value.
+fn Case.unmixed(self, numbers: [Number]) -> List<Text> {
+  is_mixed =
+    numbers.any(number => number.is_percentage()) and numbers.any(number => number.is_bare())
+  numbers.map(number => {
+    if is_mixed and @style.prefers_percentages and number.is_bare() {
+      "{100 * number.top / number.bottom}%"
+    } else if is_mixed and not @style.prefers_percentages and number.is_percentage() {
+      "{number.top}/{number.bottom}"
+    } else {
+      copy number.text
+    }
+  })
+}
+
+fn Case.rows_of(self, numbers: [Number], take words: List<Text>) -> Text {
+  for at, number in numbers {
+    if @style.has_dots and number.top == 0 { words[at] = "." }
+  }
+
   words.chunks(@columns).map(row => "  {row.join(" ")}").join("\n")
 }
 

@@ -1,4 +1,4 @@
-import ./drawn { Case, Draw, Leg, Swim }
+import ./drawn { Case, Draw, Leg, Number, Swim }
 import ./samples { dives_of, fractions, odds_text }
 
 const valid = """
@@ -105,6 +105,40 @@ test "a wrong account is refused" {
   expect complaint(". 1", "") == "line 10: this has 1 row, but the bay has 2"
   expect complaint(valid, "dives 1\ndetection\n1\n" + each("", "account 0 a\n1"))
     == "there's no account with a weight above zero"
+}
+
+// An account of a bay of four squares. A share of none is written as a dot.
+data Typed { weight: Number, shares: [Number?; 4] }
+  where shares.any(share => share is some(number) and number.top > 0)
+
+type TypedAccounts = List<Typed> where it.size <= 3 and it.any(account => account.weight.top > 0)
+
+test "accounts are refused just when a % may be missing, at the first number that lacks it" (
+  accounts: TypedAccounts,
+) {
+  var lines: List<Text> = ["dives 1", "detection", "1 50%", "1.0 100%", "empty A1@1+B1@5%"]
+  var slips = List<Text>()
+  for at, account in accounts {
+    lines.push("account {account.weight.text} Story {at}, 90%")
+    if account.weight.is_bare() and accounts.any(other => other.weight.is_percentage()) {
+      slips.push(
+        "line {lines.size}: \"{account.weight.text}\" has no %, but another weight has one"
+      )
+    }
+
+    has_percentage = account.shares.any(share => share is some(number) and number.is_percentage())
+    for row in account.shares.chunks(2) {
+      lines.push(row.map(share => share?.text else ".").join(" "))
+      for share in row {
+        if has_percentage and share is some(number) and number.is_bare() {
+          other = "another number in this account's rows"
+          slips.push("line {lines.size}: \"{number.text}\" has no %, but {other} has one")
+        }
+      }
+    }
+  }
+
+  expect complaint(valid, lines.join("\n")) == (slips.first() else "none")
 }
 
 test "a Greek name is the same name in capitals" {
