@@ -33,6 +33,7 @@
 - "Dive next" names the square in the plan where a single dive is likeliest to succeed, even if that chance is zero. "No dive in an open square could find the wreck." is printed only when the plan has no dives.
 - Accounts are listed likeliest first, and those that tie keep the order of the file.
 - An account may have a weight of zero, as long as one doesn't. Each has to give some square a chance.
+- `0%` counts as a percentage, so `1` is refused beside it. A weight is never compared with the numbers in the rows. If several numbers lack a `%`, the first in the file is named, whether it's a weight or in a row.
 - Two accounts can't have the same name, even in different case. Greek accents are ignored in this, since capitals drop them.
 - An account's name may begin with a whole number, as in `account 2 1907 survey`. So `account 1 000 Log` has a weight of 1.
 - An account's name can't begin with `%` or `/`, or with a word that's a fraction, a decimal or a percentage. So `account 30 % Log` and `account 1 1/2 Log` are refused, and not read with the wrong weight.

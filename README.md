@@ -114,6 +114,12 @@ A search is one text file, in UTF-8, that you write in any editor:
 - `#` begins a comment, except on an `account` line.
 - `dive empty` adds an `empty` line. To take back a dive, close or reopen a square, make or drop a promise, or change an account, edit the file.
 
+Some slips would turn the plan around, so every command refuses them:
+- **A forgotten `%`.** If one weight has a `%`, any weight of 1 or more needs one too. The same goes for the numbers of one account, across all its rows. So `60%` is refused beside `40`, but not beside `1/2`, `0.25` or `0`. This doesn't apply to detection or dives.
+
+The file can't show every slip:
+- A forgotten `%` on a number under 1 isn't noticed, so `0.5` for `0.5%` is read as a half.
+
 The exit code is 1 for a mistake in the search, 2 for a wrong command line or a file that can't be read or saved, and 3 if the report couldn't be written.
 
 There's no limit on size. A bay of 10,000 squares with 1,000 dives left takes about 0.2 s if its detection is in percentages. With hundreds of different denominators it takes 15 s and 1.7 GB, or 0.4 s with 8 dives left. Exact fractions grow with each dive, so planning 100,000 dives takes seconds even in a small bay, and millions are impractical.

@@ -153,9 +153,39 @@ fn parse_accounts(entries: [Entry], bay: Grid) -> (List<Account>, Odds) {
     accounts.push(Account { name, spread })
   }
 
+  check_percent_signs(entries)
   shares = Odds.of_weights(weights)
     else fail Mistake { line: none, message: "there's no account with a weight above zero" }
   (accounts, shares)
+}
+
+// Weights are relative, and so are one account's numbers, so a 40 would dwarf a 60% beside it. This
+// goes in the file's order, to name the first such number.
+fn check_percent_signs(entries: [Entry]) {
+  has_percent_weight =
+    entries.any(entry => entry.keyword == "account" and is_percentage(entry.words[0]))
+  for entry in entries {
+    if entry.keyword != "account" { continue }
+    if has_percent_weight {
+      check_beside_percentage(entry.line, entry.words[0], "weight")
+    }
+
+    if not entry.rows.any(row => row.words.any(word => is_percentage(word))) { continue }
+    for row in entry.rows {
+      for word in row.words {
+        check_beside_percentage(row.line, word, "number in this account's rows")
+      }
+    }
+  }
+}
+
+fn is_percentage(word: Str) -> Bool { word.ends_with("%") }
+
+fn check_beside_percentage(line: Int, word: Str, other: Str) {
+  if is_percentage(word) { return }
+  if Fraction.parse(word) is some(number) and not number.is_below(Fraction.one()) {
+    fail mistake(line, "\"{word}\" has no %, but another {other} has one")
+  }
 }
 
 // Greek drops its accents in capitals, so to ignore case is to ignore those too.
