@@ -594,3 +594,20 @@ test "a number in an account's rows that has lost its % is refused" with scenari
     `line 6: "1" has no %, but another number in this account's rows has one`,
   )
 }
+
+const uneven_tabs = "this row's tabs don't match those of the row above; "
+  + `write "." in a blank cell, or line rows up with spaces`
+
+test "a slanting coast with blank cells is refused" with scenarios {
+  expect_every_command_refuses(
+    "dives 3\ndetection\n\t0.5\t0.5\n0.5\t0.5\t\naccount 1 Log\n\t8\t1\n1\t1\t\n",
+    "line 4: {uneven_tabs}",
+  )
+}
+
+test "a blank cell inside an account's row is refused" with scenarios {
+  expect_every_command_refuses(
+    "dives 3\ndetection\n  0.5  0.5\n  0.5  0.5\naccount 1 Log\n1\t\t8\n1\t1\t\n",
+    "line 7: {uneven_tabs}",
+  )
+}
