@@ -141,6 +141,55 @@ test "accounts are refused just when a % may be missing, at the first number tha
   expect complaint(valid, lines.join("\n")) == (slips.first() else "none")
 }
 
+// Each way to fill some of a row's three cells in a spreadsheet.
+const fillings: List<List<Int>> = [[0], [1], [2], [0, 1], [0, 2], [1, 2], [0, 1, 2]]
+
+// A sheet lists each row's filled cells. If they aren't the ones that are filled above, some number
+// would end up in the wrong column.
+fn complaint_about_sheet(sheet: [List<Int>], first_line: Int, lines_per_row: Int) -> Text {
+  at = sheet.find_where(row => row != sheet[0]) else return "none"
+  (row, above) = (sheet[at], sheet[at - 1])
+  reason = if row.first_items(above.size) == above.first_items(row.size) {
+    "this row has {row.size.with_noun("number", "numbers")}, but the bay's rows have {above.size}"
+  } else {
+    "this row's tabs don't match those of the row above; "
+      + `write "." in a blank cell, or line rows up with spaces`
+  }
+
+  "line {first_line + at * lines_per_row}: {reason}"
+}
+
+test "a pasted sheet is read just when every row has the same cells filled" {
+  is_account = each(false, true)
+  padding = each("", " \u{a0}")
+  ending = each("\n", "\t# a\t1\n\t\t\n")
+  for top in fillings {
+    for middle in fillings {
+      for bottom in fillings {
+        sheet = [top, middle, bottom]
+        var pasted = ""
+        for at, row in sheet {
+          number = if at == 1 { "." } else { "1/{at + 1}" }
+          cells = List.filled_by(3 + at, cell => if row.has(cell) { number } else { "" })
+          pasted.add(cells.map(cell => padding.repeat(at) + cell).join("\t") + ending)
+        }
+
+        typed = ["1/1 ", ". ", "1/3 "].map(cell => "{cell.repeat(top.size)}\n").join("")
+        (chances, shares) = if is_account { (typed, pasted) } else { (pasted, typed) }
+        file = "dives 1\ndetection\n{chances}account 1 Log\n{shares}"
+        expected = complaint_about_sheet(sheet, if is_account { 7 } else { 3 }, ending.count("\n"))
+        expect complaint(valid, file) == expected
+        if expected == "none" { expect parse(file) == parse(file.replace(pasted, typed)) }
+      }
+    }
+  }
+}
+
+test "a tab isn't matched by a space in the next row" {
+  rows = each("1\t1\n1 1", "1 1\n1\t1", "\t1 1\n 1\t1")
+  expect complaint(valid, "dives 1\ndetection\n{rows}").starts_with("line 4: this row's tabs")
+}
+
 test "a Greek name is the same name in capitals" {
   expect complaint("The log", "Ο ΣΦΟΥΓΓΑΡΑΣ #2")
     == `line 10: there's already an account named "Ο ΣΦΟΥΓΓΑΡΑΣ #2"`
