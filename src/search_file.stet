@@ -18,7 +18,7 @@ pub Mistake is Shown {
 
 // A line that isn't blank, with the rows of numbers that follow it.
 data Entry { line: Int, keyword: Text, words: List<Text>, rows: List<Row> = [] }
-data Row { line: Int, words: List<Text> }
+data Row { line: Int, words: List<Text>, tabs_before: List<Int> }
 
 const keywords: List<Text> = ["dives", "detection", "account", "closed", "empty", "promised"]
 
@@ -75,7 +75,7 @@ fn split_entries(text: Str) -> List<Entry> {
     } else if first.chars.any(c => unicode.is_letter(c)) and not first[0].is_digit() {
       fail mistake(line, "\"{first}\" isn't one of {keywords.join(", ")}")
     } else if edit entries.last() is some(entry) and entry.keyword is "detection" | "account" {
-      entry.rows.push(Row { line, words })
+      entry.rows.push(Row { line, words, tabs_before: tabs_before_words(content) })
     } else {
       fail mistake(line, "a row of numbers belongs under \"detection\" or \"account\"")
     }
@@ -95,7 +95,19 @@ fn lines_of(text: Str) -> List<Text> {
 // A # begins a comment, except in the name of an account, which may well be "Diver #2".
 fn words_of(line: Str) -> List<Text> {
   is_account = unicode.words(line).first() == "account"
-  unicode.words(if is_account { line } else { line.cut('#').0 }).map(word => copy word)
+  unicode.words(if is_account { line } else { without_comment(line) }).map(word => copy word)
+}
+
+fn without_comment(line: Str) -> Str { line.cut('#').0 }
+
+// Returns, for each word of a row, how many tabs come before it on its line.
+fn tabs_before_words(row: Str) -> List<Int> {
+  var counts = List<Int>()
+  for tabs, cell in without_comment(row).split('\t').list() {
+    counts.grow_by(unicode.words(cell).size, tabs)
+  }
+
+  counts
 }
 
 fn only_entry(entries: [Entry], keyword: Str) -> Entry {
@@ -217,7 +229,8 @@ fn parse_rows(entry: Entry, bay: Grid) -> List<Fraction> {
   }
 
   var numbers = List<Fraction>()
-  for row in entry.rows {
+  for at, row in entry.rows {
+    if at > 0 { check_tabs(row, entry.rows[at - 1]) }
     if row.words.size != bay.columns {
       found = row.words.size.with_noun("number", "numbers")
       fail mistake(row.line, "this row has {found}, but the bay's rows have {bay.columns}")
@@ -229,6 +242,15 @@ fn parse_rows(entry: Entry, bay: Grid) -> List<Fraction> {
   }
 
   numbers
+}
+
+// A spreadsheet's blank cell leaves only a tab, and would move the numbers after it to the left.
+fn check_tabs(row: Row, above: Row) {
+  shared = min(row.tabs_before.size, above.tabs_before.size)
+  if row.tabs_before[..shared] != above.tabs_before[..shared] {
+    advice = `write "." in a blank cell, or line rows up with spaces`
+    fail mistake(row.line, "this row's tabs don't match those of the row above; {advice}")
+  }
 }
 
 fn parse_number(line: Int?, word: Str) -> Fraction {

@@ -26,8 +26,8 @@ fn complaint(part: Str, replacement: Str) -> Text {
 }
 
 test "every part of a file is read" {
-  read =
-    parse(each(valid, "\u{feff}" + valid.replace("\n", "\r\n"), valid.replace(" ", "\u{a0}\t")))
+  with_tabs = valid.replace(".   0.25", ". 0.25").replace(" ", "\u{a0}\t")
+  read = parse(each(valid, "\u{feff}" + valid.replace("\n", "\r\n"), with_tabs))
   expect read.bay == Grid { columns: 2, rows: 2 }
   expect "{read.sight.misses} over {read.sight.scale}" == "[50, 0, 100, 75] over 100"
   expect read.accounts.map(account => account.name) == ["Ο σφουγγαράς #2", "The log"]
@@ -183,6 +183,10 @@ test "a pasted sheet is read just when every row has the same cells filled" {
       }
     }
   }
+}
+
+test "rows that were lined up by hand with uneven tabs are refused" {
+  expect complaint(" ", "\u{a0}\t").starts_with("line 4: this row's tabs")
 }
 
 test "a tab isn't matched by a space in the next row" {
