@@ -611,3 +611,10 @@ test "a blank cell inside an account's row is refused" with scenarios {
     "line 7: {uneven_tabs}",
   )
 }
+
+test "a weight with a space for its thousands is refused" with scenarios {
+  expect_every_command_refuses(
+    "dives 3\ndetection\n  1/2  1/2\naccount 1 000 Log\n  1  .\naccount 500 Diver\n  .  1\n",
+    `line 4: a weight has no spaces, and a name can't begin with "000"`,
+  )
+}
