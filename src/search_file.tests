@@ -242,8 +242,10 @@ test "a number that's split by a space is refused, wherever it is" (a: Digits, b
   var splits: List<Text> = ["{a} {a}/{b}", "{a} ½", "{a} / {b}"]
   for number in ["{a}/{b}", "{a}.{b}", "{a}%", "{a}.{b}%"] {
     for at in 1..number.size {
-      // Digits alone can't be told from the start of a name, as in "account 2 1907 survey".
-      if number[at..].to_u64() is none { splits.push("{number[..at]} {number[at..]}") }
+      // Digits alone may start a name, as in "account 2 1907 survey", unless there are three.
+      if number[at..].to_u64() is none or number[at..].size == 3 {
+        splits.push("{number[..at]} {number[at..]}")
+      }
     }
   }
 
@@ -252,6 +254,31 @@ test "a number that's split by a space is refused, wherever it is" (a: Digits, b
     expect parse(valid.replace(". 1", ". {split}")) fails Mistake { .. }
     expect parse(valid.replace("dives 3", "dives {split}")) fails Mistake { .. }
     expect parse(valid.replace("account 1", "account {split}")) fails Mistake { .. }
+  }
+}
+
+type Thousands = Int where 1000 <= it <= 999_999_999_999
+
+test "a number with its thousands spaced is refused, wherever it is" (number: Thousands) {
+  for space in [" ", "\t", "\u{a0}", "\u{2009}", "\u{202f}"] {
+    for rest in ["", ".5", "/3", "%"] {
+      spaced = number.with_commas().replace(",", space) + rest
+      expect parse(valid.replace(". 1", ". {spaced}")) fails Mistake { line: some(11), .. }
+      expect parse(valid.replace("dives 3", "dives {spaced}")) fails Mistake { line: some(1), .. }
+      word = unicode.words(spaced)[1]
+      expect complaint("account 1", "account {spaced}")
+        == "line 10: a weight has no spaces, and a name can't begin with \"{word}\""
+    }
+  }
+}
+
+test "a name may begin with any number of digits but three" {
+  digits = each("000000", "480123").first_bytes(each(1..=6))
+  refusal = "line 10: a weight has no spaces, and a name can't begin with \"{digits}\""
+  expect complaint("The log", digits + each("", " BC wreck"))
+    == if digits.size == 3 { refusal } else { "none" }
+  for name in ["{digits}BC", "#{digits}", "Wreck {digits}"] {
+    expect complaint("The log", name) == "none"
   }
 }
 
