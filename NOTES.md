@@ -35,6 +35,6 @@
 - An account may have a weight of zero, as long as one doesn't. Each has to give some square a chance.
 - `0%` counts as a percentage, so `1` is refused beside it. A weight is never compared with the numbers in the rows. If several numbers lack a `%`, the first in the file is named, whether it's a weight or in a row.
 - Two accounts can't have the same name, even in different case. Greek accents are ignored in this, since capitals drop them.
-- An account's name may begin with a whole number, as in `account 2 1907 survey`. So `account 1 000 Log` has a weight of 1.
+- The three digits that can't be a name's first word may be in any script. A word with more in it, such as `480BC`, is fine.
 - An account's name can't begin with `%` or `/`, or with a word that's a fraction, a decimal or a percentage. So `account 30 % Log` and `account 1 1/2 Log` are refused, and not read with the wrong weight.
 - Percentages are rounded to a tenth, with halves going up. One that would round to 0 or 100 is shown as `<0.1%` or `>99.9%`.

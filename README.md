@@ -117,10 +117,13 @@ A search is one text file, in UTF-8, that you write in any editor:
 Some slips would turn the plan around, so every command refuses them:
 - **A forgotten `%`.** If one weight has a `%`, any weight of 1 or more needs one too. The same goes for the numbers of one account, across all its rows. So `60%` is refused beside `40`, but not beside `1/2`, `0.25` or `0`. This doesn't apply to detection or dives.
 - **Blank cells from a spreadsheet.** Under one `detection` or `account` line, each number (or `.`) needs as many tabs before it on its line as the one above it has. Spaces, and anything after a row's last number, don't count. Write `.` in a blank cell, or line rows up with spaces.
+- **A space for thousands,** as in `account 1 000 Log`. A name's first word can't be exactly three digits. So `account 2 480 BC wreck` has to be renamed, but `account 2 1907 survey` is fine.
 
 The file can't show every slip:
 - A forgotten `%` on a number under 1 isn't noticed, so `0.5` for `0.5%` is read as a half.
 - Nor is a wholly blank column or row. It's left out, so the squares after it move left or up.
+- `1.000` means one, and not a thousand.
+- `account 1907 survey`, with its weight left out, has a weight of 1907.
 
 The exit code is 1 for a mistake in the search, 2 for a wrong command line or a file that can't be read or saved, and 3 if the report couldn't be written.
 

@@ -618,3 +618,37 @@ test "a weight with a space for its thousands is refused" with scenarios {
     `line 4: a weight has no spaces, and a name can't begin with "000"`,
   )
 }
+
+test "a file that comes close to all three slips is read as before" with scenarios {
+  with_bay(() => {
+    chances = "detection\n\t1\t50%\t# the shore\n\t 1/2\t0.5\n"
+    survey = "account 75% 1907 survey\n2\t1\t\n.\t1\n"
+    write_file("bay", "dives 2\n{chances}{survey}account 1/4 Diver\n  0    50%\n  1/4  0.25\n")
+    expect output_of("show bay") == """
+      Empty dives: none yet
+      Dives left: 2 of 2
+
+      Where the wreck lies (* dive here, [ ] closed)
+              A       B
+      1  *37.5%  *31.3%
+      2    6.3%   25.0%
+
+      The same odds as exact fractions
+            A     B
+      1   3/8  5/16
+      2  1/16   1/4
+
+      Account      At first    Now  Exactly
+      1907 survey     75.0%  75.0%  3/4
+      Diver           25.0%  25.0%  1/4
+
+      Plan    Dives  Success  Exactly
+      A1          1    37.5%  3/8
+      B1          1    15.6%  5/32
+      In all      2    53.1%  17/32
+
+      Dive next at A1.
+
+      """
+  })
+}

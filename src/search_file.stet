@@ -212,13 +212,14 @@ fn name_key(name: Str) -> Text {
   key
 }
 
-// This is so of the second word in "30 %", "1 / 2", "1 1/2" or "1 ½". A whole number is taken to
-// begin a name, as in "2 1907 survey".
+// This is so of the second word in "30 %", "1 / 2", "1 1/2", "1 ½" or "1 000". A whole number
+// of more or fewer digits is taken to begin a name, as in "2 1907 survey".
 fn could_end_a_number(word: Str) -> Bool {
   plain = unicode.nfkc(word).replace("\u{2044}", "/")  // This spells ½ as 1/2.
   plain.starts_with("%")
     or plain.starts_with("/")
     or (Fraction.parse(plain) is not none and not plain.bytes.all(byte => byte.is_digit()))
+    or (word.char_count() == 3 and word.chars.all(c => unicode.is_digit(c)))
 }
 
 // Returns a number for each square of the bay.
