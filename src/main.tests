@@ -652,3 +652,62 @@ test "a file that comes close to all three slips is read as before" with scenari
       """
   })
 }
+
+const three_squares = "detection\n  1/2  1/2  1/2\naccount 1 Log\n  8  1  1\n"
+
+test "the report says when too few dives are left for a promise" with scenarios {
+  with_bay(() => {
+    write_file("bay", "dives 3\n{three_squares}promised B1 C1\n")
+    expect output_of("empty bay A1 A1") == """
+      Empty dives: A1 (2 times)
+      Dives left: 1 of 3
+      Still promised: B1, C1
+      Promised but not planned: C1 (too few dives)
+
+      Where the wreck lies (* dive here, [ ] closed)
+             A       B      C
+      1  50.0%  *25.0%  25.0%
+
+      The same odds as exact fractions
+           A    B    C
+      1  1/2  1/4  1/4
+
+      Account  At first   Now  Exactly
+      Log          100%  100%  1
+
+      Plan    Dives  Success  Exactly
+      B1          1    12.5%  1/8
+      In all      1    12.5%  1/8
+
+      Dive next at B1.
+
+      """
+  })
+}
+
+test "the report says when a promised square is closed, even with no dives left" with scenarios {
+  with_bay(() => {
+    write_file("bay", "dives 1\n{three_squares}promised C1 B1 A1\nclosed A1\nempty B1\n")
+    expect output_of("show bay") == """
+      Empty dives: B1
+      Dives left: 0 of 1
+      Still promised: A1, C1
+      Promised but not planned: A1 (closed), C1 (too few dives)
+
+      Where the wreck lies (* dive here, [ ] closed)
+               A     B      C
+      1  [84.2%]  5.3%  10.5%
+
+      The same odds as exact fractions
+             A     B     C
+      1  16/19  1/19  2/19
+
+      Account  At first   Now  Exactly
+      Log          100%  100%  1
+
+      No dives are left.
+
+      """
+    expect output_of("searched bay").starts_with("Empty dives: B1\nDives left: 0 of 1\n\nHow well")
+  })
+}
