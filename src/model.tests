@@ -192,10 +192,17 @@ fn dives_text(case: Case) -> Text {
   "Empty dives: {listed}\nDives left: {case.left} of {case.left + case.dives.size}\n"
 }
 
-fn promises_text(case: Case) -> Text {
+fn promises_text(case: Case, plan: Allocation) -> Text {
   squares = Set.of(case.promised).keys().sorted().filter(square => is_still_promised(case, square))
   if squares.is_empty() { return "" }
-  "Still promised: {squares.map(square => case.name(square)).join(", ")}\n"
+  listed = "Still promised: {squares.map(square => case.name(square)).join(", ")}\n"
+  left_out = squares.filter(square => not plan.dives.has(square)).map(square => {
+    case.name(square)
+      + if case.seabeds[square].is_closed { " (closed)" } else { " (too few dives)" }
+  })
+
+  if left_out.is_empty() { return listed }
+  "{listed}Promised but not planned: {left_out.join(", ")}\n"
 }
 
 fn standings_text(case: Case, now: [Ratio]) -> Text {
@@ -245,7 +252,7 @@ pub fn expected_report(case: Case) -> Text? {
   })
 
   [
-    dives_text(case) + promises_text(case),
+    dives_text(case) + promises_text(case, plan),
     "Where the wreck lies (* dive here, [ ] closed)\n{map_text(case, marked)}",
     "The same odds as exact fractions\n{map_text(case, map.map(chance => chance.written()))}",
     standings_text(case, joint.map(row => sum_of(row))),

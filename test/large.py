@@ -109,6 +109,15 @@ for left in LEFT, len(owed) // 2:
     with open("promised", "w") as file:
         file.write(f"dives {len(made) + left}\n{saved}promised {' '.join(map(name, SQUARES))}")
     heading, _, *same_odds, plan, _ = run("show", "promised")
-    assert heading[2:] == [f"Still promised: {', '.join(map(name, waiting))}"]
+    planned = {line.split()[0] for line in plan[1:-1]}
+    unplanned = [
+        f"{name(square)} ({'closed' if square in closed else 'too few dives'})"
+        for square in waiting
+        if name(square) not in planned
+    ]
+    assert heading[2:] == [
+        f"Still promised: {', '.join(map(name, waiting))}",
+        f"Promised but not planned: {', '.join(unplanned)}",
+    ]
     assert same_odds == [exact_map, standings]
     check_plan(plan, owed, left)
