@@ -1,8 +1,7 @@
 # Notes
 
 ## Open questions about the spec
-- **What should happen when a promised square is closed?** The promise asks for a dive there, and rule 5 forbids one. For now the square gets none, and stays under "Still promised". The search isn't refused, and there's no warning.
-- **Which promises come first when there are more than dives left?** Rule 6 forbids a dive for each. For now every dive goes to a different promised square, and those are the ones that make the plan likeliest to succeed. The others stay under "Still promised". The search isn't refused, so a dive that was really made can always be entered.
+None.
 
 ## Rules that must always hold
 1. The map totals exactly one, and so do the standings of the accounts.
@@ -15,12 +14,14 @@
 8. The two reports agree exactly. For every square and account, odds now × (1 − "In all" searched) = odds at first × (1 − its own searched chance).
 9. The plan has a dive in each open square that's still promised, whatever its chance. If too few dives are left for that, each of them goes to a different one of those squares.
 10. A promise changes no odds, of a square or of an account, and nothing that `searched` prints.
+11. Every square that's still promised either has a dive in the plan or is under "Promised but not planned", and never both.
 
 ## Other rules that a user would notice
 - Closing a square changes no odds. Its odds still rise after an empty dive elsewhere, as any square's do.
 - An empty dive may be entered for a closed square, since the square may have been closed after the dive. Each closed square of each new dive gets a warning, even with `@0`.
 - Dives that would rule out every square are refused, and nothing is saved. An account or a certain chance has to be corrected first.
 - A dive is left unassigned when no promise needs it, and it would have no chance in any open square.
+- A promise that the plan can't keep never gets a search or a dive refused, so a dive that was really made can still be entered.
 - Any part of an empty dive keeps a promise unless it was entered with a chance of zero, however that's written. So a plain part keeps one even where the detection is zero.
 - Dives are independent, even in the same square, and none reports a wreck that isn't there.
 - There's no limit on dives. So after a slip such as `dives 1000000000`, `show` and `empty` run until they're stopped. An `empty` that's stopped then has saved nothing, but until then others wait for the file.

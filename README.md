@@ -85,7 +85,12 @@ If you've promised to look at some squares, add a line such as `promised C1 A2` 
 
 The plan gives each of them a dive, even one with no chance, and puts the other dives where the whole plan is likeliest to succeed. "Dive next" is the best single dive in that plan. Any empty dive with a part in the square keeps its promise, unless that part was entered with a chance of zero, as in `C1@0`.
 
-A promised square that's closed gets no dive. If too few dives are left for all the promises, each goes to a different promised square, the best first. Either way, a square that's left out is still listed, but has no star on the map.
+A promised square that's closed gets no dive. If too few dives are left for all the promises, each goes to a different promised square, the best first. Either way, a square that's left out is still listed, and the next line says why it has no dive:
+
+    Still promised: A1, B1, C1
+    Promised but not planned: A1 (closed), C1 (too few dives)
+
+That line is in reading order, and is left out when every promise has a dive. A closed square always says "closed", even when no dives are left.
 
 ## The search file
 A search is one text file, in UTF-8, that you write in any editor:

@@ -242,6 +242,25 @@ pub fn Prospects.next_square(self, plan: [Size]) -> Size? {
   if plan[best] > 0 { best } else { none }
 }
 
+// A square that's still promised but has no dive in the plan, and why.
+pub data Unplanned { square: Size, obstacle: Obstacle }
+pub type Obstacle = closed | too_few_dives
+
+// The reasons are only true of a plan that keeps all the promises that it can.
+pub fn Prospects.unplanned(self, plan: [Size]) -> List<Unplanned> {
+  require plan.size == @closed.size
+
+  var left_out = List<Unplanned>()
+  for square, dives in plan {
+    if @promised[square] and dives == 0 {
+      obstacle: Obstacle = if @closed[square] { :closed } else { :too_few_dives }
+      left_out.push(Unplanned { square, obstacle })
+    }
+  }
+
+  left_out
+}
+
 // Returns the chance that this many dives in this square find the wreck.
 pub fn Prospects.chance_in(self, square: Size, dives: Size) -> Fraction {
   require square < @closed.size, dives <= @dives_left

@@ -2,6 +2,7 @@
 import unicode
 import ./fraction { Fraction }
 import ./grid { Grid }
+import ./plan { Obstacle }
 import ./search { Outlook, Search, Searched }
 
 const none_left = "No dives are left.\n"
@@ -18,7 +19,9 @@ pub fn write(entered: Search, outlook: Outlook) -> Text {
   }
 
   [
-    dives_so_far(entered) + still_promised(entered.bay, outlook),
+    dives_so_far(entered)
+      + still_promised(entered.bay, outlook)
+      + not_planned(entered.bay, outlook),
     rounded_map(entered.bay, outlook),
     exact_map(entered.bay, outlook),
     standings(entered, outlook),
@@ -54,6 +57,16 @@ fn still_promised(bay: Grid, outlook: Outlook) -> Text {
   }
 
   if names.is_empty() { "" } else { "Still promised: {names.join(", ")}\n" }
+}
+
+fn not_planned(bay: Grid, outlook: Outlook) -> Text {
+  items = outlook.unplanned.map(each => "{bay.name(each.square)} ({obstacle_text(each.obstacle)})")
+  if items.is_empty() { "" } else { "Promised but not planned: {items.join(", ")}\n" }
+}
+
+table obstacle_text(obstacle: Obstacle) -> Str {
+  :closed        => "closed"
+  :too_few_dives => "too few dives"
 }
 
 fn rounded_map(bay: Grid, outlook: Outlook) -> Text {

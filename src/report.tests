@@ -87,9 +87,9 @@ test "a promise leaves no trace once it's kept, or ever in how well the bay is s
 
 test "a promise that the plan can't keep is still listed" {
   closed = report_of("{two_squares}dives 2\nempty A1\nclosed B1\npromised B1")
-  expect closed.contains("\nStill promised: B1\n")
+  expect closed.contains("\nStill promised: B1\nPromised but not planned: B1 (closed)\n\n")
   expect closed.ends_with("\nNo dive in an open square could find the wreck.\n")
   spent = report_of("{two_squares}dives 1\nempty A1\npromised B1")
-  expect spent.contains("\nStill promised: B1\n")
+  expect spent.contains("\nStill promised: B1\nPromised but not planned: B1 (too few dives)\n\n")
   expect spent.ends_with("\nNo dives are left.\n")
 }

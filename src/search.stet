@@ -9,7 +9,7 @@ import ./dive { Dive, Part }
 import ./fraction { Fraction }
 import ./grid { Grid }
 import ./odds { Odds }
-import ./plan { Prospects }
+import ./plan { Prospects, Unplanned }
 
 // `spread` says where the wreck is if this account is the true one.
 pub data Account { name: Text, spread: Odds }
@@ -34,7 +34,13 @@ pub data Search {
 
 // Where the search stands, and what to do next. `plan` counts each square's dives, and `next` is
 // the square to begin with.
-pub data Outlook { belief: Belief, prospects: Prospects, plan: List<Size>, next: Size? }
+pub data Outlook {
+  belief: Belief,
+  prospects: Prospects,
+  plan: List<Size>,
+  next: Size?,
+  unplanned: List<Unplanned>,
+}
 
 // The dives have ruled out every square, so something that was entered is wrong.
 pub data Contradiction {}
@@ -136,7 +142,13 @@ pub fn Search.outlook(self) -> Outlook {
   }
 
   plan = prospects.best_plan()
-  Outlook { belief: updated, next: prospects.next_square(plan), plan, prospects }
+  Outlook {
+    belief: updated,
+    next: prospects.next_square(plan),
+    unplanned: prospects.unplanned(plan),
+    plan,
+    prospects,
+  }
 }
 
 // The chance that the dives so far would have found the wreck: if it lay in each square, if each
