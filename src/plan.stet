@@ -249,6 +249,15 @@ pub type Obstacle = closed | too_few_dives
 // The reasons are only true of a plan that keeps all the promises that it can.
 pub fn Prospects.unplanned(self, plan: [Size]) -> List<Unplanned> {
   require plan.size == @closed.size
+  claim every square, dives in plan {
+    result.any(each => each.square == square) == (@promised[square] and dives == 0)
+  }
+
+  claim every each in result {
+    each.square < plan.size and (each.obstacle is :closed) == @closed[each.square]
+  }
+
+  claim every at in 1..result.size { result[at - 1].square < result[at].square }
 
   var left_out = List<Unplanned>()
   for square, dives in plan {

@@ -83,6 +83,34 @@ pub fn Search.outlook(self) -> Outlook {
     }
   }
 
+  // A square that's still promised has a dive or is listed as unplanned, and never both. No other
+  // square is listed, and the list is in reading order.
+  claim if succeeds {
+    every square, dives in result.plan {
+      result.unplanned.any(each => each.square == square)
+        == (@is_still_promised(square) and dives == 0)
+    }
+  }
+
+  claim if succeeds {
+    every at in 1..result.unplanned.size {
+      result.unplanned[at - 1].square < result.unplanned[at].square
+    }
+  }
+
+  claim if succeeds {
+    every each in result.unplanned {
+      each.square < result.plan.size and (each.obstacle is :closed) == @closed.has(each.square)
+    }
+  }
+
+  // We're never told that the dives are too few when they could have kept every open promise.
+  claim if succeeds and result.unplanned.any(each => each.obstacle is :too_few_dives) {
+    every rival: List<Size> {
+      not (result.prospects.allows(rival) and result.prospects.has_every_owed_dive(rival))
+    }
+  }
+
   // The plan is the best one for the updated odds, all the open squares and all the dives left,
   // among those that keep the promises.
   claim if succeeds {
