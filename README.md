@@ -155,6 +155,8 @@ The plan:
 - A promised square stays promised until an empty dive has a part there. A part that was entered with a chance of zero, as in `C1@0`, doesn't count.
 - The plan has a dive in each open square that's still promised, if enough dives are left. If not, each dive that's left goes to a different one of those squares.
 - No other plan that follows those rules is likelier to find the wreck, and the plan's chance is worked out exactly.
+- Every square that's still promised either has a dive in the plan or is in the list for "Promised but not planned", and never both. That list has no other squares, and is in reading order.
+- Its reason is "closed" just when the square is closed. It's "too few dives" only if no plan could give a dive to every open square that's still promised.
 - Each planned dive has some chance of finding the wreck, unless it's there to keep a promise. A dive is left spare only if it would add no chance in any open square.
 - A tie goes to the first square in reading order, unless that would keep fewer promises.
 - "Dive next" is the square in the plan where a single dive is likeliest to succeed, or the first of those that tie. If no open square is still promised, it's also the best of all the open squares.
@@ -172,8 +174,8 @@ The file:
 - The new text that `empty` prepares can be read as a search, and the report that it prepares is the one for that search. That it then saves just that text, and prints that report, is only tested.
 
 ## What's only tested
-- **Reading the file,** including its numbers, its dives, its promises and the names of squares. The proofs start from the search that was read, so it's only tested that a wrong dive or promise is refused, and that the order of a dive's parts doesn't matter.
-- **The rest of the two reports:** the order and counts in "Empty dives", the "Still promised" line, which number is printed where, how its digits (or `<0.1%` and `>99.9%`) are written, how a square's name is spelled (even after "Dive next"), the marks on the map, and that fractions are in lowest terms. Whole reports are compared, character for character, with a slow model that tries every allocation. The generated searches have bays of many shapes, every way to write a number, dives of several parts, promises, ties and contradictions. One of 10,400 squares is compared with Python's fractions.
+- **Reading the file,** including its numbers, its dives, its promises and the names of squares. The proofs start from the search that was read, so it's only tested that a wrong dive or promise is refused, and that the order of a dive's parts doesn't matter. So is the refusal of the three slips, on generated numbers and on every way to leave cells blank in a small sheet.
+- **The rest of the two reports:** the order and counts in "Empty dives", the "Still promised" line, how the list for "Promised but not planned" is written, which number is printed where, how its digits (or `<0.1%` and `>99.9%`) are written, how a square's name is spelled (even after "Dive next"), the marks on the map, and that fractions are in lowest terms. Whole reports are compared, character for character, with a slow model that tries every allocation. The generated searches have bays of many shapes, every way to write a number, dives of several parts, promises, ties and contradictions. One of 10,400 squares is compared with Python's fractions.
 - **That the saved file is the same search with just the new dives,** and that a refusal leaves the file as it was. This is tried on generated files, with different layouts and line endings.
 - **That `empty` saves all of its dives or none,** under simulated kills, power cuts and disk failures, and with commands that run at the same time.
 

@@ -1,4 +1,5 @@
 # Reviews
+Each review describes the program as it was then. The owner has since had questions 1, 2, 3, 8 and 11 fixed, and chosen to keep the behavior in the others.
 
 ## 2027-01-07, of ace50fe (promised squares)
 **No bug was found.**
