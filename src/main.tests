@@ -711,3 +711,119 @@ test "the report says when a promised square is closed, even with no dives left"
     expect output_of("searched bay").starts_with("Empty dives: B1\nDives left: 0 of 1\n\nHow well")
   })
 }
+
+test "dives that would rule out every square leave the file as it was, to be shown as before"
+    with scenarios {
+  file = "dives 3\ndetection\n  1  100%\naccount 1 Diver #2\n  1  3\n"
+  with_bay(() => {
+    write_file("bay", file)
+    expect run_command("empty bay A1 B1") == refusal(1, "bay: {contradiction}; nothing was saved")
+    expect read_file("bay") == file
+    expect output_of("show bay") == """
+      Empty dives: none yet
+      Dives left: 3 of 3
+
+      Where the wreck lies (* dive here, [ ] closed)
+              A       B
+      1  *25.0%  *75.0%
+
+      The same odds as exact fractions
+           A    B
+      1  1/4  3/4
+
+      Account   At first   Now  Exactly
+      Diver #2      100%  100%  1
+
+      Plan    Dives  Success  Exactly
+      A1          1    25.0%  1/4
+      B1          1    75.0%  3/4
+      In all      2     100%  1
+      1 dive is spare, since no further dive could find the wreck.
+
+      Dive next at B1.
+
+      """
+  })
+}
+
+test "an abandoned dive counts toward those that the file allows" with scenarios {
+  file = "dives 2\ndetection\n  1/2  1/2\naccount 1 Log\n  1  1\nempty A1@0\n"
+  with_bay(() => {
+    write_file("bay", file)
+    too_many = `the empty dives come to 3, but the "dives" line allows 2`
+    expect run_command("empty bay A1 B1") == refusal(1, "bay: {too_many}; nothing was saved")
+    expect read_file("bay") == file
+  })
+}
+
+test "odds near 0 or 1 aren't rounded to them, and accounts that tie keep their order"
+    with scenarios {
+  accounts = "account 1 Log\r  1999  1\raccount 1 Diver\r  1  .\r"
+  with_bay(() => {
+    write_file("bay", "dives 2\rdetection\r  0  1/2\r{accounts}closed B1 # the ferry lane\r")
+    expect output_of("show bay") == """
+      Empty dives: none yet
+      Dives left: 2 of 2
+
+      Where the wreck lies (* dive here, [ ] closed)
+              A        B
+      1  >99.9%  [<0.1%]
+
+      The same odds as exact fractions
+                 A       B
+      1  3999/4000  1/4000
+
+      Account  At first    Now  Exactly
+      Log         50.0%  50.0%  1/2
+      Diver       50.0%  50.0%  1/2
+
+      No dive in an open square could find the wreck.
+
+      """
+  })
+}
+
+test "where detection is certain, only a plain dive rules the square out" with scenarios {
+  file = "dives 3\ndetection\n  100%  100%  1/2\naccount 1 Log\n  1  1  1\nempty A1 B1@1/2\n"
+  with_bay(() => {
+    write_file("bay", file)
+    expect output_of("show bay") == """
+      Empty dives: A1, B1@1/2
+      Dives left: 1 of 3
+
+      Where the wreck lies (* dive here, [ ] closed)
+          A       B      C
+      1  0%  *33.3%  66.7%
+
+      The same odds as exact fractions
+         A    B    C
+      1  0  1/3  2/3
+
+      Account  At first   Now  Exactly
+      Log          100%  100%  1
+
+      Plan    Dives  Success  Exactly
+      B1          1    33.3%  1/3
+      In all      1    33.3%  1/3
+
+      Dive next at B1.
+
+      """
+  })
+}
+
+test "a repeated name is reported before an earlier weight that has lost its %" with scenarios {
+  accounts = "account 60% Ο ψαράς\n  1  .\naccount 30 Log\n  .  1\naccount 10% Ο ΨΑΡΑΣ\n  1  1\n"
+  expect_every_command_refuses(
+    "dives 3\ndetection\n  1/2  1/2\n{accounts}",
+    `line 8: there's already an account named "Ο ΨΑΡΑΣ"`,
+  )
+}
+
+test "a row that has lost a % is reported before a later weight that has" with scenarios {
+  accounts = "account 1/2 Log\n  0%  7\naccount 25% Diver\n  .  1\naccount 25 Net\n  1  1\n"
+  expect_every_command_refuses(
+    "dives 3\ndetection\n  1/2  1/2\n{accounts}",
+    `line 5: "7" has no %, but another number in this account's rows has one`,
+  )
+}

@@ -107,6 +107,18 @@ test "a wrong account is refused" {
     == "there's no account with a weight above zero"
 }
 
+test "of several mistakes, a missing % comes after the accounts' others, and before the squares'" {
+  slip = valid.replace("2 1\n", "2% 1\n")
+  lacks_percent = `line 7: "1" has no %, but another number in this account's rows has one`
+  expect complaint(valid, slip.replace("b1", "C1")) == lacks_percent
+  expect complaint(valid, slip.replace("account 3", "account 0").replace("account 1", "account 0"))
+    == lacks_percent
+  expect complaint(valid, slip.replace(". 1", ". 0"))
+    == "line 10: this account gives no square any chance"
+  expect complaint(valid, slip.replace(". 1", ". 1,5"))
+    == `line 11: "1,5" isn't a number such as 3, 3/4, 0.75 or 75%`
+}
+
 // An account of a bay of four squares. A share of none is written as a dot.
 data Typed { weight: Number, shares: [Number?; 4] }
   where shares.any(share => share is some(number) and number.top > 0)
