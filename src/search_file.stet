@@ -18,7 +18,10 @@ pub Mistake is Shown {
 
 // A line that isn't blank, with the rows of numbers that follow it.
 data Entry { line: Int, keyword: Text, words: List<Text>, rows: List<Row> = [] }
-data Row { line: Int, words: List<Text>, tabs_before: List<Int> }
+data Row { line: Int, words: List<Word> }
+
+// `tabs_before` counts all the tabs between the start of the line and this word.
+data Word { text: Text, tabs_before: Int }
 
 const keywords: List<Text> = ["dives", "detection", "account", "closed", "empty", "promised"]
 
@@ -69,13 +72,13 @@ fn split_entries(text: Str) -> List<Entry> {
   for index, content in lines_of(text) {
     line = index + 1
     words = words_of(content)
-    first = words.first() else continue
+    first = words.first()?.text else continue
     if keywords.has(first) {
-      entries.push(Entry { line, keyword: first, words: words[1..] })
+      entries.push(Entry { line, keyword: first, words: words[1..].map(word => word.text) })
     } else if first.chars.any(c => unicode.is_letter(c)) and not first[0].is_digit() {
       fail mistake(line, "\"{first}\" isn't one of {keywords.join(", ")}")
     } else if edit entries.last() is some(entry) and entry.keyword is "detection" | "account" {
-      entry.rows.push(Row { line, words, tabs_before: tabs_before_words(content) })
+      entry.rows.push(Row { line, words })
     } else {
       fail mistake(line, "a row of numbers belongs under \"detection\" or \"account\"")
     }
@@ -93,21 +96,15 @@ fn lines_of(text: Str) -> List<Text> {
 }
 
 // A # begins a comment, except in the name of an account, which may well be "Diver #2".
-fn words_of(line: Str) -> List<Text> {
+fn words_of(line: Str) -> List<Word> {
   is_account = unicode.words(line).first() == "account"
-  unicode.words(if is_account { line } else { without_comment(line) }).map(word => copy word)
-}
-
-fn without_comment(line: Str) -> Str { line.cut('#').0 }
-
-// Returns, for each word of a row, how many tabs come before it on its line.
-fn tabs_before_words(row: Str) -> List<Int> {
-  var counts = List<Int>()
-  for tabs, cell in without_comment(row).split('\t').list() {
-    counts.grow_by(unicode.words(cell).size, tabs)
+  content = if is_account { line } else { line.cut('#').0 }
+  var words = List<Word>()
+  for tabs_before, cell in content.split('\t').list() {
+    for text in unicode.words(cell) { words.push(Word { text, tabs_before }) }
   }
 
-  counts
+  words
 }
 
 fn only_entry(entries: [Entry], keyword: Str) -> Entry {
@@ -182,10 +179,10 @@ fn check_percent_signs(entries: [Entry]) {
       check_beside_percentage(entry.line, entry.words[0], "weight")
     }
 
-    if not entry.rows.any(row => row.words.any(word => is_percentage(word))) { continue }
+    if not entry.rows.any(row => row.words.any(word => is_percentage(word.text))) { continue }
     for row in entry.rows {
       for word in row.words {
-        check_beside_percentage(row.line, word, "number in this account's rows")
+        check_beside_percentage(row.line, word.text, "number in this account's rows")
       }
     }
   }
@@ -238,7 +235,7 @@ fn parse_rows(entry: Entry, bay: Grid) -> List<Fraction> {
     }
 
     for word in row.words {
-      numbers.push(parse_number(row.line, if word == "." { "0" } else { word }))
+      numbers.push(parse_number(row.line, if word.text == "." { "0" } else { word.text }))
     }
   }
 
@@ -247,10 +244,11 @@ fn parse_rows(entry: Entry, bay: Grid) -> List<Fraction> {
 
 // A spreadsheet's blank cell leaves only a tab, and would move the numbers after it to the left.
 fn check_tabs(row: Row, above: Row) {
-  shared = min(row.tabs_before.size, above.tabs_before.size)
-  if row.tabs_before[..shared] != above.tabs_before[..shared] {
-    advice = `write "." in a blank cell, or line rows up with spaces`
-    fail mistake(row.line, "this row's tabs don't match those of the row above; {advice}")
+  for at in 0..min(row.words.size, above.words.size) {
+    if row.words[at].tabs_before != above.words[at].tabs_before {
+      advice = `write "." in a blank cell, or line rows up with spaces`
+      fail mistake(row.line, "this row's tabs don't match those of the row above; {advice}")
+    }
   }
 }
 
