@@ -17,11 +17,14 @@ pub Mistake is Shown {
 }
 
 // A line that isn't blank, with the rows of numbers that follow it.
-data Entry { line: Int, keyword: Text, words: List<Text>, rows: List<Row> = [] }
+data Entry { line: Int, keyword: Str, words: List<Str>, rows: List<Row> = [] }
 data Row { line: Int, words: List<Word> }
 
 // `tabs_before` counts all the tabs between the start of the line and this word.
-data Word { text: Text, tabs_before: Int }
+data Word { text: Str, tabs_before: Int }
+
+// A weight or a number in a row, with where and how it was written.
+data Number { line: Int, word: Str, value: Fraction }
 
 const keywords: List<Text> = ["dives", "detection", "account", "closed", "empty", "promised"]
 
@@ -40,7 +43,8 @@ const line_ends: List<Text> = [
 fn mistake(line: Int?, take message: Text) -> Mistake { Mistake { line, message } }
 
 pub fn parse(text: Str) -> Search {
-  entries = split_entries(text)
+  lines = lines_of(text)
+  entries = split_entries(lines)
   total_dives = parse_total_dives(only_entry(entries, "dives"))
   (bay, sight) = parse_detection(only_entry(entries, "detection"))
   (accounts, weights) = parse_accounts(entries, bay)
@@ -67,9 +71,9 @@ pub fn with_empty_dives(text: Str, bay: Grid, dives: [Dive]) -> Text {
   longer
 }
 
-fn split_entries(text: Str) -> List<Entry> {
+fn split_entries(lines: [Text]) -> List<Entry> {
   var entries = List<Entry>()
-  for index, content in lines_of(text) {
+  for index, content in lines {
     line = index + 1
     words = words_of(content)
     first = words.first()?.text else continue
@@ -131,70 +135,83 @@ fn parse_detection(entry: Entry) -> (Grid, Detection) {
 
   bay = Grid { columns: entry.rows[0].words.size, rows: entry.rows.size }
   chances = parse_rows(entry, bay)
-  if chances.find_where(chance => not chance.is_at_most_one()) is some(square) {
-    fail over_one(entry.rows[square / bay.columns].line, bay, square)
+  if chances.find_where(chance => not chance.value.is_at_most_one()) is some(square) {
+    fail over_one(chances[square].line, bay, square)
   }
 
-  (bay, Detection(chances))
+  (bay, Detection(values_of(chances)))
 }
+
+// An account that has no mistake, unless it's a forgotten % in its weight or its rows.
+data EnteredAccount { account: Account, weight: Number, slip_in_rows: Number? }
 
 fn parse_accounts(entries: [Entry], bay: Grid) -> (List<Account>, Odds) {
-  var accounts = List<Account>(), weights = List<Fraction>(), names = Set<Text>()
+  var entered = List<EnteredAccount>(), names = Set<Text>()
   for entry in entries {
-    if entry.keyword != "account" { continue }
-    if entry.words.size < 2 {
-      fail mistake(entry.line, "\"account\" needs a weight and a name, as in \"account 3 The log\"")
-    }
-
-    weights.push(parse_number(entry.line, entry.words[0]))
-    if could_end_a_number(entry.words[1]) {
-      message = "a weight has no spaces, and a name can't begin with \"{entry.words[1]}\""
-      fail mistake(entry.line, message)
-    }
-
-    name = entry.words[1..].join(" ")
-    if not names.add(name_key(name)) {
-      fail mistake(entry.line, "there's already an account named \"{name}\"")
-    }
-
-    spread = Odds.of_weights(parse_rows(entry, bay))
-      else fail mistake(entry.line, "this account gives no square any chance")
-    accounts.push(Account { name, spread })
+    if entry.keyword == "account" { entered.push(parse_account(entry, bay, edit names)) }
   }
 
-  check_percent_signs(entries)
-  shares = Odds.of_weights(weights)
+  check_percent_signs(entered)
+  weights = Odds.of_weights(entered.map(each => each.weight.value))
     else fail Mistake { line: none, message: "there's no account with a weight above zero" }
-  (accounts, shares)
+  var accounts = List<Account>()
+  for each in take entered { accounts.push(each.account) }
+
+  (accounts, weights)
 }
 
-// Weights are relative, and so are one account's numbers, so a 40 would dwarf a 60% beside it. This
-// goes in the file's order, to name the first such number.
-fn check_percent_signs(entries: [Entry]) {
-  has_percent_weight =
-    entries.any(entry => entry.keyword == "account" and is_percentage(entry.words[0]))
-  for entry in entries {
-    if entry.keyword != "account" { continue }
-    if has_percent_weight {
-      check_beside_percentage(entry.line, entry.words[0], "weight")
+// `names` has the keys of the earlier accounts' names, and gains this one's.
+fn parse_account(entry: Entry, bay: Grid, edit names: Set<Text>) -> EnteredAccount {
+  if entry.words.size < 2 {
+    fail mistake(entry.line, "\"account\" needs a weight and a name, as in \"account 3 The log\"")
+  }
+
+  (first, second) = (entry.words[0], entry.words[1])
+  weight = Number { line: entry.line, word: first, value: parse_number(entry.line, first) }
+  if could_end_a_number(second) {
+    fail mistake(entry.line, "a weight has no spaces, and a name can't begin with \"{second}\"")
+  }
+
+  name = entry.words[1..].join(" ")
+  if not names.add(name_key(name)) {
+    fail mistake(entry.line, "there's already an account named \"{name}\"")
+  }
+
+  shares = parse_rows(entry, bay)
+  slip_in_rows = first_missing_percent(shares)
+  spread = Odds.of_weights(values_of(shares))
+    else fail mistake(entry.line, "this account gives no square any chance")
+  EnteredAccount { account: Account { name, spread }, weight, slip_in_rows }
+}
+
+// Weights are relative, and so are one account's numbers, so a 40 would dwarf a 60% beside it. The
+// weight that has the % may come later, so this waits until every account has been read. It then
+// names the first such number in the file.
+fn check_percent_signs(accounts: [EnteredAccount]) {
+  has_percent_weight = accounts.any(account => account.weight.is_percentage())
+  for account in accounts {
+    if has_percent_weight and account.weight.is_bare() {
+      fail lacks_percent(account.weight, "weight")
     }
 
-    if not entry.rows.any(row => row.words.any(word => is_percentage(word.text))) { continue }
-    for row in entry.rows {
-      for word in row.words {
-        check_beside_percentage(row.line, word.text, "number in this account's rows")
-      }
+    if account.slip_in_rows is some(share) {
+      fail lacks_percent(share, "number in this account's rows")
     }
   }
 }
 
-fn is_percentage(word: Str) -> Bool { word.ends_with("%") }
+fn first_missing_percent(numbers: [Number]) -> Number? {
+  if not numbers.any(number => number.is_percentage()) { return none }
+  numbers.first_where(number => number.is_bare())
+}
 
-fn check_beside_percentage(line: Int, word: Str, other: Str) {
-  if is_percentage(word) { return }
-  if Fraction.parse(word) is some(number) and not number.is_below(Fraction.one()) {
-    fail mistake(line, "\"{word}\" has no %, but another {other} has one")
-  }
+fn Number.is_percentage(self) -> Bool { @word.ends_with("%") }
+
+// It's 1 or more and has no %, so beside a percentage it looks like one that has lost its sign.
+fn Number.is_bare(self) -> Bool { not @is_percentage() and not @value.is_below(Fraction.one()) }
+
+fn lacks_percent(number: Number, other: Str) -> Mistake {
+  mistake(number.line, "\"{number.word}\" has no %, but another {other} has one")
 }
 
 // Greek drops its accents in capitals, so to ignore case is to ignore those too.
@@ -220,13 +237,13 @@ fn could_end_a_number(word: Str) -> Bool {
 }
 
 // Returns a number for each square of the bay.
-fn parse_rows(entry: Entry, bay: Grid) -> List<Fraction> {
+fn parse_rows(entry: Entry, bay: Grid) -> List<Number> {
   if entry.rows.size != bay.rows {
     found = entry.rows.size.with_noun("row", "rows")
     fail mistake(entry.line, "this has {found}, but the bay has {bay.rows}")
   }
 
-  var numbers = List<Fraction>()
+  var numbers = List<Number>()
   for at, row in entry.rows {
     if at > 0 { check_tabs(row, entry.rows[at - 1]) }
     if row.words.size != bay.columns {
@@ -235,11 +252,19 @@ fn parse_rows(entry: Entry, bay: Grid) -> List<Fraction> {
     }
 
     for word in row.words {
-      numbers.push(parse_number(row.line, if word.text == "." { "0" } else { word.text }))
+      value = parse_number(row.line, if word.text == "." { "0" } else { word.text })
+      numbers.push(Number { line: row.line, word: word.text, value })
     }
   }
 
   numbers
+}
+
+fn values_of(take numbers: List<Number>) -> List<Fraction> {
+  var values = List<Fraction>()
+  for number in take numbers { values.push(number.value) }
+
+  values
 }
 
 // A spreadsheet's blank cell leaves only a tab, and would move the numbers after it to the left.
