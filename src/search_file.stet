@@ -52,9 +52,8 @@ pub fn parse(text: Str) -> Search {
   promised = parse_words(entries, "promised", (line, word) => parse_square(line, word, bay))
   empty_dives = parse_words(entries, "empty", (line, word) => parse_dive(line, word, bay))
   if empty_dives.size > total_dives {
-    message =
-      "the empty dives come to {empty_dives.size}, but the \"dives\" line allows {total_dives}"
-    fail Mistake { line: none, message }
+    limit = "the \"dives\" line allows {total_dives}"
+    fail mistake(none, "the empty dives come to {empty_dives.size}, but {limit}")
   }
 
   Search { bay, sight, accounts, weights, closed, promised, empty_dives, total_dives }
@@ -113,7 +112,7 @@ fn words_of(line: Str) -> List<Word> {
 
 fn only_entry(entries: [Entry], keyword: Str) -> Entry {
   match entries.filter(entry => entry.keyword == keyword) {
-    [] => fail Mistake { line: none, message: "there's no \"{keyword}\" line" }
+    [] => fail mistake(none, "there's no \"{keyword}\" line")
     [entry] => entry
     [_, second, ..] => fail mistake(second.line, "this is a second \"{keyword}\" line")
   }
@@ -153,7 +152,7 @@ fn parse_accounts(entries: [Entry], bay: Grid) -> (List<Account>, Odds) {
 
   check_percent_signs(entered)
   weights = Odds.of_weights(entered.map(each => each.weight.value))
-    else fail Mistake { line: none, message: "there's no account with a weight above zero" }
+    else fail mistake(none, "there's no account with a weight above zero")
   var accounts = List<Account>()
   for each in take entered { accounts.push(each.account) }
 
@@ -226,14 +225,24 @@ fn name_key(name: Str) -> Text {
   key
 }
 
-// This is so of the second word in "30 %", "1 / 2", "1 1/2", "1 ½" or "1 000". A whole number
-// of more or fewer digits is taken to begin a name, as in "2 1907 survey".
+// The word after a weight would begin the name, unless it looks like the rest of that weight.
 fn could_end_a_number(word: Str) -> Bool {
   plain = unicode.nfkc(word).replace("\u{2044}", "/")  // This spells ½ as 1/2.
-  plain.starts_with("%")
-    or plain.starts_with("/")
-    or (Fraction.parse(plain) is not none and not plain.bytes.all(byte => byte.is_digit()))
-    or (word.char_count() == 3 and word.chars.all(c => unicode.is_digit(c)))
+  begins_with_sign(plain) or is_fraction_decimal_or_percentage(plain) or is_three_digits(word)
+}
+
+// This is so of the second word in "30 %" or "1 / 2".
+fn begins_with_sign(word: Str) -> Bool { word.starts_with("%") or word.starts_with("/") }
+
+// This is so of the second word in "1 1/2" or "1 .5".
+fn is_fraction_decimal_or_percentage(word: Str) -> Bool {
+  Fraction.parse(word) is not none and not word.bytes.all(byte => byte.is_digit())
+}
+
+// Three digits, in any script, may be a group of thousands, as in "1 000". A whole number of any
+// other length is taken to begin a name, as in "2 1907 survey".
+fn is_three_digits(word: Str) -> Bool {
+  word.char_count() == 3 and word.chars.all(c => unicode.is_digit(c))
 }
 
 // Returns a number for each square of the bay.
@@ -304,8 +313,9 @@ fn parse_words<T>(
 // Reads a word such as "B2" or "b1@25%+B2". A mistake quotes all of it.
 pub fn parse_dive(line: Int?, word: Str, bay: Grid) -> Dive {
   parts = word.split('+').map(text => parse_part(line, text, bay)) catch e {
-    quoted = "\"{word}\""
-    fail if e.message.contains(quoted) { e } else { mistake(line, "in {quoted}, {e.message}") }
+    // A plain square is the whole word, so its mistake quotes that already.
+    is_plain_square = not word.has('+') and not word.has('@')
+    fail if is_plain_square { e } else { mistake(line, "in \"{word}\", {e.message}") }
   }
 
   Dive.of_parts(parts) else fail mistake(line, "\"{word}\" names a square twice")
@@ -330,5 +340,5 @@ fn parse_square(line: Int?, name: Str, bay: Grid) -> Size {
   // The Greek capitals Α and Β look just like the Latin ones.
   hint = if name.is_ascii() { "" } else { ", in Latin letters" }
   last = bay.name(bay.square_count() - 1)
-  fail Mistake { line, message: "\"{name}\" isn't a square from A1 to {last}{hint}" }
+  fail mistake(line, "\"{name}\" isn't a square from A1 to {last}{hint}")
 }
