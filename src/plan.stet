@@ -11,12 +11,12 @@ pub data Prospects {
   squares: Odds,
   sight: Detection,
   closed: List<Bool>,
-  promised: List<Bool>,  // there's a promise that no dive has kept yet
+  still_promised: List<Bool>,  // there's a promise that no dive has kept yet
   dives_left: Size,
 }
   where sight.misses.size == squares.parts.size
     and closed.size == squares.parts.size
-    and promised.size == squares.parts.size
+    and still_promised.size == squares.parts.size
 
 // The chance that `dives` dives in this square find the wreck: it's there, and they don't all miss.
 // It's multiplied by `denominator`, which is the same for every square and every plan.
@@ -42,9 +42,19 @@ pub spec fn Prospects.allows(self, plan: [Size]) -> Bool {
     and every square, dives in plan { dives <= @dives_left and (dives == 0 or not @closed[square]) }
 }
 
-// A promise is owed the first dive in its square, as long as that's open.
-pub spec fn Prospects.is_owed(self, square: Int, dive: Int) -> Bool {
-  dive == 1 and 0 <= square < @closed.size and @promised[square] and not @closed[square]
+// A square that's still promised is owed one dive, as long as it's open.
+pub spec fn Prospects.is_owed_a_dive(self, square: Int) -> Bool {
+  0 <= square < @closed.size and @still_promised[square] and not @closed[square]
+}
+
+// With this many dives here, the one that's owed is still to come.
+pub spec fn Prospects.awaits_owed_dive(self, square: Int, dives: Int) -> Bool {
+  dives == 0 and @is_owed_a_dive(square)
+}
+
+// With this many dives here, the square has the one that it's owed and no other.
+pub spec fn Prospects.has_only_owed_dive(self, square: Int, dives: Int) -> Bool {
+  dives == 1 and @is_owed_a_dive(square)
 }
 
 // Each square that's owed a dive has one, unless the dives ran out on other such squares.
@@ -53,16 +63,16 @@ pub spec fn Prospects.keeps_promises(self, plan: [Size]) -> Bool {
 }
 
 pub spec fn Prospects.has_every_owed_dive(self, plan: [Size]) -> Bool {
-  every square, dives in plan { dives > 0 or not @is_owed(square, 1) }
+  every square, dives in plan { not @awaits_owed_dive(square, dives) }
 }
 
 pub spec fn Prospects.spends_all_on_promises(self, plan: [Size]) -> Bool {
   plan.sum() == @dives_left
-    and every square, dives in plan { dives == 0 or @is_owed(square, dives) }
+    and every square, dives in plan { dives == 0 or @has_only_owed_dive(square, dives) }
 }
 
 pub spec fn Prospects.owes_nothing(self) -> Bool {
-  every square in 0..@closed.size { not @is_owed(square, 1) }
+  every square in 0..@closed.size { not @is_owed_a_dive(square) }
 }
 
 // What a square's first, second or later dive adds to the chance of finding the wreck.
@@ -121,7 +131,7 @@ pub fn Prospects.best_plan(self) -> List<Size> {
 
   // Only an owed dive is assigned in vain, and none is left spare while it could find the wreck.
   claim every square, dives in result {
-    dives == 0 or @is_owed(square, dives) or @has_hope(square, dives - 1)
+    dives == 0 or @has_only_owed_dive(square, dives) or @has_hope(square, dives - 1)
   }
 
   claim result.sum() == @dives_left
@@ -132,7 +142,7 @@ pub fn Prospects.best_plan(self) -> List<Size> {
   claim every square, dives in result {
     dives == 0 or every earlier in 0..square {
       @closed[earlier]
-        or (@is_owed(square, dives) and not @is_owed(earlier, result[earlier] + 1))
+        or (@has_only_owed_dive(square, dives) and not @awaits_owed_dive(earlier, result[earlier]))
         or @added_by(earlier, result[earlier] + 1) < @added_by(square, dives)
     }
   }
@@ -144,26 +154,27 @@ pub fn Prospects.best_plan(self) -> List<Size> {
 
   var plan = List.filled(@closed.size, Size(0)), used: Size = 0
   var gains = @first_gains()
-  var waiting = List.filled_by(@closed.size, square => @promised[square] and not @closed[square])
+  var waiting =
+    List.filled_by(@closed.size, square => @still_promised[square] and not @closed[square])
   loop {
     invariant used == plan.sum() and used <= @dives_left
     invariant every square, dives in plan { dives <= used and (dives == 0 or not @closed[square]) }
     invariant every square, gain in gains { gain.value() == @gain(square, plan[square]) }
     invariant every square, is_waiting in waiting {
-      is_waiting == @is_owed(square, plan[square] + 1)
+      is_waiting == @awaits_owed_dive(square, plan[square])
     }
 
     // The dives that are owed come before all others.
     invariant every square, dives in plan {
       dives == 0
-        or @is_owed(square, dives)
+        or @has_only_owed_dive(square, dives)
         or (@gain(square, dives - 1) > 0 and every is_waiting in waiting { not is_waiting })
     }
 
     // Moving one dive to another square wouldn't help, unless it kept fewer promises.
     invariant every square, dives in plan {
       dives == 0 or every other, gain in gains {
-        (@is_owed(square, dives) and not waiting[other])
+        (@has_only_owed_dive(square, dives) and not waiting[other])
           or gain.value() < @gain(square, dives - 1)
           or (gain.value() == @gain(square, dives - 1) and square <= other)
       }
@@ -199,7 +210,7 @@ pub fn Prospects.best_plan(self) -> List<Size> {
 
       prove every square, dives in plan {
         (@gain(square, dives) > 0) == @has_hope(square, dives)
-          and (dives == 0 or @is_owed(square, dives) or @has_hope(square, dives - 1))
+          and (dives == 0 or @has_only_owed_dive(square, dives) or @has_hope(square, dives - 1))
       } by {
         gain_is_hope(self, square, dives)
         if dives > 0 { gain_is_hope(self, square, dives - 1) }
@@ -208,7 +219,8 @@ pub fn Prospects.best_plan(self) -> List<Size> {
       prove every square, dives in plan {
         dives == 0 or every earlier in 0..square {
           @closed[earlier]
-            or (@is_owed(square, dives) and not @is_owed(earlier, plan[earlier] + 1))
+            or (@has_only_owed_dive(square, dives)
+              and not @awaits_owed_dive(earlier, plan[earlier]))
             or @added_by(earlier, plan[earlier] + 1) < @added_by(square, dives)
         }
       } by {
@@ -250,7 +262,7 @@ pub type Obstacle = closed | too_few_dives
 pub fn Prospects.unplanned(self, plan: [Size]) -> List<Unplanned> {
   require plan.size == @closed.size
   claim every square, dives in plan {
-    result.any(each => each.square == square) == (@promised[square] and dives == 0)
+    result.any(each => each.square == square) == (@still_promised[square] and dives == 0)
   }
 
   claim every each in result {
@@ -261,7 +273,7 @@ pub fn Prospects.unplanned(self, plan: [Size]) -> List<Unplanned> {
 
   var left_out = List<Unplanned>()
   for square, dives in plan {
-    if @promised[square] and dives == 0 {
+    if @still_promised[square] and dives == 0 {
       obstacle: Obstacle = if @closed[square] { :closed } else { :too_few_dives }
       left_out.push(Unplanned { square, obstacle })
     }

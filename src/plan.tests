@@ -12,7 +12,7 @@ fn prospects(
     squares,
     sight: detection_of(chances),
     closed: List.filled_by(squares.parts.size, square => closed.has(square)),
-    promised: List.filled_by(squares.parts.size, square => promised.has(square)),
+    still_promised: List.filled_by(squares.parts.size, square => promised.has(square)),
     dives_left,
   }
 }

@@ -52,7 +52,7 @@ fn dives_so_far(entered: Search) -> Text {
 
 fn still_promised(bay: Grid, outlook: Outlook) -> Text {
   var names = List<Text>()
-  for square, is_promised in outlook.prospects.promised {
+  for square, is_promised in outlook.prospects.still_promised {
     if is_promised { names.push(bay.name(square)) }
   }
 

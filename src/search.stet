@@ -18,18 +18,18 @@ pub data Search {
   bay: Grid,
   sight: Detection,
   accounts: List<Account>,
-  weights: Odds,            // of the accounts, before any dive
-  closed: List<Size>,       // squares that mustn't be dived
-  promised: List<Size>,     // squares that we've promised to visit, even if we now have
-  empty_dives: List<Dive>,  // each dive that found nothing
-  total_dives: Size,        // those that have been made, and those that are left
+  weights: Odds,              // of the accounts, before any dive
+  closed: List<Size>,         // squares that mustn't be dived
+  ever_promised: List<Size>,  // squares that we've promised to visit, even if we now have
+  empty_dives: List<Dive>,    // each dive that found nothing
+  total_dives: Size,          // those that have been made, and those that are left
 }
   where weights.parts.size == accounts.size
     and empty_dives.size <= total_dives
     and sight.misses.size == bay.square_count()
     and accounts.all(account => account.spread.parts.size == sight.misses.size)
     and closed.all(square => square < sight.misses.size)
-    and promised.all(square => square < sight.misses.size)
+    and ever_promised.all(square => square < sight.misses.size)
     and empty_dives.all(made => made.parts.all(part => part.square < sight.misses.size))
 
 // Where the search stands, and what to do next. `plan` counts each square's dives, and `next` is
@@ -121,7 +121,7 @@ pub fn Search.outlook(self) -> Outlook {
   }
 
   claim if succeeds {
-    every square, is_promised in result.prospects.promised {
+    every square, is_promised in result.prospects.still_promised {
       is_promised == @is_still_promised(square)
     }
   }
@@ -153,7 +153,7 @@ pub fn Search.outlook(self) -> Outlook {
   claim if succeeds {
     (result.next is none)
       == (result.prospects.dives_left == 0 or every square in 0..result.plan.size {
-        not result.prospects.has_hope(square, 0) and not result.prospects.is_owed(square, 1)
+        not result.prospects.has_hope(square, 0) and not result.prospects.is_owed_a_dive(square)
       })
   }
 
@@ -165,7 +165,7 @@ pub fn Search.outlook(self) -> Outlook {
     squares: updated.squares,
     sight: @sight,
     closed: @closed_map(),
-    promised: @promised_map(),
+    still_promised: @still_promised_map(),
     dives_left: @dives_left(),
   }
 
@@ -268,16 +268,16 @@ pub fn Search.closed_map(self) -> List<Bool> {
 }
 
 // Says of each square whether it has a promise that no dive has kept yet.
-pub fn Search.promised_map(self) -> List<Bool> {
+pub fn Search.still_promised_map(self) -> List<Bool> {
   claim result.size == @bay.columns * @bay.rows
   claim every square, is_promised in result { is_promised == @is_still_promised(square) }
 
   var marks = List.filled(@bay.square_count(), false)
-  for square in @promised { marks[square] = true }
+  for square in @ever_promised { marks[square] = true }
   for at, made in @empty_dives {
     invariant every square, mark in marks {
       mark
-        == (@promised.has(square)
+        == (@ever_promised.has(square)
           and every done in @empty_dives[..at] { not visits(done.parts, square) })
     }
 
@@ -324,7 +324,7 @@ pub spec fn Search.had_certain_dive(self, square: Int) -> Bool {
 
 pub spec fn Search.is_still_promised(self, square: Int) -> Bool {
   0 <= square < @sight.misses.size
-    and @promised.has(square)
+    and @ever_promised.has(square)
     and every made in @empty_dives { not visits(made.parts, square) }
 }
 
@@ -356,7 +356,7 @@ pub fn Search.prior(self) -> Prior {
 
 // Entering the same dives in another order, or closing or promising other squares, changes none
 // of the odds.
-pub proof fn order_and_closing_are_ignored(first: Search, second: Search) {
+pub proof fn order_closing_and_promises_are_ignored(first: Search, second: Search) {
   require is_permutation(first.empty_dives, second.empty_dives)
   require first.bay == second.bay, first.sight == second.sight
   require first.accounts == second.accounts, first.weights == second.weights

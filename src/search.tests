@@ -7,7 +7,7 @@ fn sample(closed: [Size], dives: Str) -> Search {
     accounts: [Account { name: "Diver", spread: odds_of("1 2") }],
     weights: odds_of("1"),
     closed,
-    promised: [],
+    ever_promised: [],
     empty_dives: dives_of(dives),
     total_dives: 3,
   }
@@ -78,15 +78,19 @@ test "a dive uses up just one, whether it's abandoned or crosses several squares
 test "a promise is kept by any part in its square, unless that was entered with no chance" {
   kept = Search {
     ..sample([], each("B1", "A1@0+B1", "B1@0.001", "B1@0 B1", "B1 B1@0")),
-    promised: [1],
+    ever_promised: [1],
   }
 
-  expect kept.promised_map() == [false, false]
-  waiting = Search { ..sample([], each("", "A1", "B1@0", "A1+B1@0% B1@0/3")), promised: [1, 1] }
-  expect waiting.promised_map() == [false, true]
+  expect kept.still_promised_map() == [false, false]
+  waiting = Search {
+    ..sample([], each("", "A1", "B1@0", "A1+B1@0% B1@0/3")),
+    ever_promised: [1, 1],
+  }
+
+  expect waiting.still_promised_map() == [false, true]
 }
 
 test "a plain dive keeps a promise even where nothing can be seen" {
-  blind = Search { ..sample([], "B1"), sight: detection_of("1 0"), promised: [0, 1] }
-  expect blind.promised_map() == [true, false]
+  blind = Search { ..sample([], "B1"), sight: detection_of("1 0"), ever_promised: [0, 1] }
+  expect blind.still_promised_map() == [true, false]
 }

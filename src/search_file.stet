@@ -49,14 +49,14 @@ pub fn parse(text: Str) -> Search {
   (bay, sight) = parse_detection(only_entry(entries, "detection"))
   (accounts, weights) = parse_accounts(entries, bay)
   closed = parse_words(entries, "closed", (line, word) => parse_square(line, word, bay))
-  promised = parse_words(entries, "promised", (line, word) => parse_square(line, word, bay))
+  ever_promised = parse_words(entries, "promised", (line, word) => parse_square(line, word, bay))
   empty_dives = parse_words(entries, "empty", (line, word) => parse_dive(line, word, bay))
   if empty_dives.size > total_dives {
     limit = "the \"dives\" line allows {total_dives}"
     fail mistake(none, "the empty dives come to {empty_dives.size}, but {limit}")
   }
 
-  Search { bay, sight, accounts, weights, closed, promised, empty_dives, total_dives }
+  Search { bay, sight, accounts, weights, closed, ever_promised, empty_dives, total_dives }
 }
 
 // Returns the file with one more line, for these empty dives.

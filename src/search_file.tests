@@ -314,7 +314,7 @@ test "closed takes only plain squares, and a wrong dive names its line" {
 }
 
 test "promised takes its squares as closed does, with the same refusals" {
-  expect parse("promised b2 A1  # to the mayor\n{valid}\npromised B2").promised == [3, 0, 3]
+  expect parse("promised b2 A1  # to the mayor\n{valid}\npromised B2").ever_promised == [3, 0, 3]
   wrong = each("", "C1", "A1 A3", "Β2", "A1+B1", "B1@1", "A1\n1 2")
   expect complaint("b1", wrong) != "none"
   expect complaint("closed b1", "promised {wrong}")
