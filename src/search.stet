@@ -1,5 +1,6 @@
-// All that the expedition has entered, and what follows from it.
-part proofs/search
+// All that the expedition has entered, and what follows from it. search_rules.stet says what's
+// proved of a whole search.
+part search_rules, proofs/search
 
 import big { Nat }
 import ./belief { Belief, Prior }
@@ -55,110 +56,6 @@ pub fn Search.outlook(self) -> Outlook {
 
   // It always comes to an answer, though a huge number of dives takes very long.
   claim terminates
-
-  // No other square loses its chance, whether it's closed or not.
-  claim if succeeds {
-    result.belief.squares.parts.size == @bay.columns * @bay.rows
-      and every square, part in result.belief.squares.parts {
-        (part.value() == 0) == @is_ruled_out(square)
-      }
-  }
-
-  claim if succeeds {
-    every square, dives in result.plan { dives == 0 or not @closed.has(square) }
-  }
-
-  claim if succeeds { @empty_dives.size + result.plan.sum() <= @total_dives }
-
-  // An open square's promise is never passed over for a spare dive, a second dive in some square,
-  // or a dive that nobody was promised.
-  claim if succeeds {
-    every square, dives in result.plan {
-      if dives == 0 and @is_still_promised(square) and not @closed.has(square) {
-        @empty_dives.size + result.plan.sum() == @total_dives
-          and every other, others in result.plan {
-            others == 0 or (others == 1 and @is_still_promised(other))
-          }
-      }
-    }
-  }
-
-  // A square that's still promised has a dive or is listed as unplanned, and never both. No other
-  // square is listed, and the list is in reading order.
-  claim if succeeds {
-    every square, dives in result.plan {
-      result.unplanned.any(each => each.square == square)
-        == (@is_still_promised(square) and dives == 0)
-    }
-  }
-
-  claim if succeeds {
-    every at in 1..result.unplanned.size {
-      result.unplanned[at - 1].square < result.unplanned[at].square
-    }
-  }
-
-  claim if succeeds {
-    every each in result.unplanned {
-      each.square < result.plan.size and (each.obstacle is :closed) == @closed.has(each.square)
-    }
-  }
-
-  // We're never told that the dives are too few when they could have kept every open promise.
-  claim if succeeds and result.unplanned.any(each => each.obstacle is :too_few_dives) {
-    every rival: List<Size> {
-      not (result.prospects.allows(rival) and result.prospects.has_every_owed_dive(rival))
-    }
-  }
-
-  // The plan is the best one for the updated odds, all the open squares and all the dives left,
-  // among those that keep the promises.
-  claim if succeeds {
-    result.prospects.squares == result.belief.squares
-      and result.prospects.sight == @sight
-      and result.prospects.dives_left == @total_dives - @empty_dives.size
-      and every square, is_closed in result.prospects.closed { is_closed == @closed.has(square) }
-  }
-
-  claim if succeeds {
-    every square, is_promised in result.prospects.still_promised {
-      is_promised == @is_still_promised(square)
-    }
-  }
-
-  claim if succeeds {
-    result.prospects.allows(result.plan)
-      and result.prospects.keeps_promises(result.plan)
-      and result.plan == result.prospects.best_plan()
-  }
-
-  claim if succeeds {
-    every rival: List<Size> {
-      if result.prospects.allows(rival) and result.prospects.keeps_promises(rival) {
-        result.prospects.success(rival) <= result.prospects.success(result.plan)
-      }
-    }
-  }
-
-  // The next dive is the best single one in the plan, and in any open square unless dives are owed.
-  claim if succeeds and result.next is some(next) {
-    result.prospects.is_best_dive_in(result.plan, next)
-      and (not result.prospects.owes_nothing() or result.prospects.is_best_dive(next))
-  }
-
-  claim if succeeds {
-    (result.next is none) == every dives in result.plan { dives == 0 }
-  }
-
-  claim if succeeds {
-    (result.next is none)
-      == (result.prospects.dives_left == 0 or every square in 0..result.plan.size {
-        not result.prospects.has_hope(square, 0) and not result.prospects.is_owed_a_dive(square)
-      })
-  }
-
-  // The odds depend on the dives, and not on which squares are closed or promised.
-  claim if succeeds { belief.after_dives(@prior(), @coverage()) == result.belief }
 
   updated = belief.after_dives(@prior(), @coverage()) else fail Contradiction {}
   prospects = Prospects {
@@ -352,27 +249,4 @@ pub fn Search.prior(self) -> Prior {
   }
 
   Prior(@weights, @accounts.map(account => account.spread), @bay.square_count())
-}
-
-// Entering the same dives in another order, or closing or promising other squares, changes none
-// of the odds.
-pub proof fn order_closing_and_promises_are_ignored(first: Search, second: Search) {
-  require is_permutation(first.empty_dives, second.empty_dives)
-  require first.bay == second.bay, first.sight == second.sight
-  require first.accounts == second.accounts, first.weights == second.weights
-  claim if first.outlook() returns one and second.outlook() returns other {
-    one.belief == other.belief
-  }
-
-  claim if first.searched() returns one and second.searched() returns other { one == other }
-
-  // So one is refused just when the other is.
-  claim every square: Size { first.is_ruled_out(square) == second.is_ruled_out(square) }
-
-  dive.shuffling_keeps_the_parts(first.empty_dives, second.empty_dives)
-  coverage.order_is_ignored(
-    dive.parts_of(first.empty_dives),
-    dive.parts_of(second.empty_dives),
-    first.sight.misses.size,
-  )
 }

@@ -1,41 +1,6 @@
 // Why the odds agree with how well the bay has been searched.
 part of search
 
-// now × (1 − in_all) = first × (1 − own), multiplied through by the four bottoms.
-spec fn agrees(
-  now: Odds,
-  outcome: Int,
-  in_all: Fraction,
-  first_top: Int,
-  first_bottom: Int,
-  own: Fraction,
-) -> Bool {
-  0 <= outcome < now.parts.size
-    and now.parts[outcome].value() * (in_all.bottom.value() - in_all.top.value())
-        * (first_bottom * own.bottom.value())
-      == first_top * (own.bottom.value() - own.top.value())
-        * (now.whole.value() * in_all.bottom.value())
-}
-
-pub spec fn Searched.agrees_on_squares(self, now: Odds, prior: Prior) -> Bool {
-  @squares.size == now.parts.size and every square, own in @squares {
-    agrees(now, square, @in_all, prior.of_square(square), prior.scale.value(), own)
-  }
-}
-
-pub spec fn Searched.agrees_on_accounts(self, now: Odds, weights: Odds) -> Bool {
-  @accounts.size == weights.parts.size and every account, own in @accounts {
-    agrees(now, account, @in_all, weights.parts[account].value(), weights.whole.value(), own)
-  }
-}
-
-pub proof fn reports_agree(entered: Search) {
-  claim if entered.outlook() returns outlook and entered.searched() returns searched {
-    searched.agrees_on_squares(outlook.belief.squares, entered.prior())
-      and searched.agrees_on_accounts(outlook.belief.accounts, entered.weights)
-  }
-}
-
 proof fn squares_agree(searched: Searched, now: Odds, prior: Prior, covered: Coverage) {
   require searched.squares.size == covered.misses.size, now.parts.size == covered.misses.size
   require searched.in_all.is_one_minus(
