@@ -164,76 +164,17 @@ pub fn Prospects.best_plan(self) -> List<Size> {
       is_waiting == @awaits_owed_dive(square, plan[square])
     }
 
-    // The dives that are owed come before all others.
-    invariant every square, dives in plan {
-      dives == 0
-        or @has_only_owed_dive(square, dives)
-        or (@gain(square, dives - 1) > 0 and every is_waiting in waiting { not is_waiting })
-    }
-
-    // Moving one dive to another square wouldn't help, unless it kept fewer promises.
-    invariant every square, dives in plan {
-      dives == 0 or every other, gain in gains {
-        (@has_only_owed_dive(square, dives) and not waiting[other])
-          or gain.value() < @gain(square, dives - 1)
-          or (gain.value() == @gain(square, dives - 1) and square <= other)
-      }
-    }
-
-    // The first dive went to the best square, and no dive is ever taken back.
-    invariant if @owes_nothing() {
-      used == 0 or any square, dives in plan { dives > 0 and @is_best_dive(square) }
-    }
+    invariant @puts_owed_dives_first(plan) and @no_move_helps(plan) and @has_best_first_dive(plan)
 
     best = first_largest(gains, square => waiting[square])
     if used == @dives_left or (gains[best].is_zero() and not waiting[best]) {
-      prove if waiting[best] { @spends_all_on_promises(plan) } else { @has_every_owed_dive(plan) }
-      prove every rival: List<Size> {
-        if @allows(rival) and @has_every_owed_dive(rival) { not waiting[best] }
-      } by {
-        if @allows(rival) and @has_every_owed_dive(rival) and waiting[best] {
-          promises_leave_no_choice(self, rival, plan)
-        }
-      }
-
-      prove every rival: List<Size> {
-        if @allows(rival) and @keeps_promises(rival) { @success(rival) <= @success(plan) }
-      } by {
-        if @allows(rival) and @keeps_promises(rival) {
-          if not waiting[best] and @spends_all_on_promises(rival) {
-            promises_leave_no_choice(self, plan, rival)
-          }
-
-          no_rival_is_better(self, plan, rival, gains[best].value())
-        }
-      }
-
-      prove every square, dives in plan {
-        (@gain(square, dives) > 0) == @has_hope(square, dives)
-          and (dives == 0 or @has_only_owed_dive(square, dives) or @has_hope(square, dives - 1))
-      } by {
-        gain_is_hope(self, square, dives)
-        if dives > 0 { gain_is_hope(self, square, dives - 1) }
-      }
-
-      prove every square, dives in plan {
-        dives == 0 or every earlier in 0..square {
-          @closed[earlier]
-            or (@has_only_owed_dive(square, dives)
-              and not @awaits_owed_dive(earlier, plan[earlier]))
-            or @added_by(earlier, plan[earlier] + 1) < @added_by(square, dives)
-        }
-      } by {
-        if dives > 0 { earlier_squares_add_less(self, plan, square) }
-      }
-
+      proof finished_plan_is_best(self, plan, best)
+      proof finished_plan_wastes_nothing(self, plan)
+      proof finished_plan_breaks_ties_in_order(self, plan)
       return plan
     }
 
-    prove if used == 0 and @owes_nothing() { @is_best_dive(best) } by {
-      largest_first_gain_is_best(self, best)
-    }
-
+    proof first_dive_is_best(self, plan, best)
     proof gain_shrinks(self, best, plan[best])
     gains[best] = fraction.divide_exactly(gains[best].mul(@sight.misses[best]), @sight.scale)
     waiting[best] = false

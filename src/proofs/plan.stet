@@ -10,6 +10,47 @@ spec fn Prospects.gain(self, square: Int, dives: Int) -> Int {
   @squares.parts[square].value() * (scale - miss) * all_miss(miss, scale, dives, @dives_left)
 }
 
+// This and the next two hold of the plan after each dive that `best_plan` hands out. A dive that
+// isn't owed comes after all that are, and only if it adds something.
+spec fn Prospects.puts_owed_dives_first(self, plan: [Size]) -> Bool {
+  every square, dives in plan {
+    dives == 0
+      or @has_only_owed_dive(square, dives)
+      or (@gain(square, dives - 1) > 0 and @has_every_owed_dive(plan))
+  }
+}
+
+// Moving one dive to another square wouldn't help, unless it kept fewer promises.
+spec fn Prospects.no_move_helps(self, plan: [Size]) -> Bool {
+  every square, dives in plan {
+    dives == 0 or every other, others in plan {
+      (@has_only_owed_dive(square, dives) and not @awaits_owed_dive(other, others))
+        or @gain(other, others) < @gain(square, dives - 1)
+        or (@gain(other, others) == @gain(square, dives - 1) and square <= other)
+    }
+  }
+}
+
+// Unless dives are owed, the first went to the best square, and no dive is ever taken back.
+spec fn Prospects.has_best_first_dive(self, plan: [Size]) -> Bool {
+  not @owes_nothing()
+    or plan.sum() == 0
+    or any square, dives in plan { dives > 0 and @is_best_dive(square) }
+}
+
+// One more dive would go to `best`: a square that awaits one comes first, then the largest gain,
+// and then the earliest square.
+spec fn Prospects.is_next_in_line(self, plan: [Size], best: Int) -> Bool {
+  0 <= best < plan.size and every square, dives in plan {
+    if @awaits_owed_dive(square, dives) != @awaits_owed_dive(best, plan[best]) {
+      @awaits_owed_dive(best, plan[best])
+    } else {
+      @gain(square, dives) < @gain(best, plan[best])
+        or (@gain(square, dives) == @gain(best, plan[best]) and best <= square)
+    }
+  }
+}
+
 proof fn gain_shrinks(given: Prospects, square: Int, dives: Int) {
   require 0 <= square < given.closed.size, 0 <= dives < given.dives_left
   claim given.gain(square, dives + 1) * given.sight.scale.value()
@@ -35,13 +76,13 @@ proof fn gain_is_hope(given: Prospects, square: Int, dives: Int) {
   claim (given.gain(square, dives) > 0) == given.has_hope(square, dives)
 }
 
-proof fn largest_first_gain_is_best(given: Prospects, square: Int) {
-  require 0 <= square < given.closed.size, given.gain(square, 0) > 0
-  require every other in 0..given.closed.size { given.gain(other, 0) <= given.gain(square, 0) }
-  require every earlier in 0..square { given.gain(earlier, 0) < given.gain(square, 0) }
-  claim given.is_best_dive(square)
+proof fn first_dive_is_best(given: Prospects, plan: [Size], best: Int) {
+  require given.allows(plan), given.is_next_in_line(plan, best)
+  claim if plan.sum() == 0 and given.owes_nothing() and given.gain(best, 0) > 0 {
+    given.is_best_dive(best)
+  }
 
-  gain_is_hope(given, square, 0)
+  gain_is_hope(given, best, 0)
   certainty = big.power(given.sight.scale.value(), given.dives_left)
   prove every other, is_closed in given.closed {
     is_closed or given.gain(other, 0) == given.one_dive(other) * certainty
@@ -56,6 +97,66 @@ proof fn earlier_squares_add_less(given: Prospects, plan: [Size], square: Int) {
       or given.added_by(earlier, plan[earlier] + 1) < given.added_by(square, plan[square])
   } by {
     if not given.closed[earlier] { gain_is_what_a_dive_adds(given, earlier, plan[earlier]) }
+  }
+}
+
+proof fn finished_plan_breaks_ties_in_order(given: Prospects, plan: [Size]) {
+  require given.allows(plan), given.no_move_helps(plan)
+  claim every square, dives in plan {
+    dives == 0 or every earlier in 0..square {
+      given.closed[earlier]
+        or (given.has_only_owed_dive(square, dives)
+          and not given.awaits_owed_dive(earlier, plan[earlier]))
+        or given.added_by(earlier, plan[earlier] + 1) < given.added_by(square, dives)
+    }
+  } by {
+    if dives > 0 { earlier_squares_add_less(given, plan, square) }
+  }
+}
+
+proof fn finished_plan_wastes_nothing(given: Prospects, plan: [Size]) {
+  require given.allows(plan), given.puts_owed_dives_first(plan)
+  claim every square, dives in plan {
+    (given.gain(square, dives) > 0) == given.has_hope(square, dives)
+      and (dives == 0
+        or given.has_only_owed_dive(square, dives)
+        or given.has_hope(square, dives - 1))
+  } by {
+    gain_is_hope(given, square, dives)
+    if dives > 0 { gain_is_hope(given, square, dives - 1) }
+  }
+}
+
+// The plan is finished when the dives run out, or the next would add nothing and isn't owed. What
+// that next dive would add is then a fair price for a dive.
+proof fn finished_plan_is_best(given: Prospects, plan: [Size], best: Int) {
+  require given.allows(plan), given.puts_owed_dives_first(plan), given.no_move_helps(plan)
+  require given.is_next_in_line(plan, best)
+  require plan.sum() == given.dives_left
+    or (given.gain(best, plan[best]) == 0 and not given.awaits_owed_dive(best, plan[best]))
+  claim given.keeps_promises(plan)
+  claim every rival: List<Size> {
+    if given.allows(rival) and given.has_every_owed_dive(rival) { given.has_every_owed_dive(plan) }
+  } by {
+    if given.allows(rival)
+        and given.has_every_owed_dive(rival)
+        and not given.has_every_owed_dive(plan) {
+      promises_leave_no_choice(given, rival, plan)
+    }
+  }
+
+  claim every rival: List<Size> {
+    if given.allows(rival) and given.keeps_promises(rival) {
+      given.success(rival) <= given.success(plan)
+    }
+  } by {
+    if given.allows(rival) and given.keeps_promises(rival) {
+      if given.has_every_owed_dive(plan) and given.spends_all_on_promises(rival) {
+        promises_leave_no_choice(given, plan, rival)
+      }
+
+      no_rival_is_better(given, plan, rival, given.gain(best, plan[best]))
+    }
   }
 }
 
