@@ -31,16 +31,7 @@ pub fn Coverage.new(sight: Detection, parts: [Part]) -> Coverage {
       == any part in parts { part.square == square and part.is_certain(sight) }
   }
 
-  prove every square, miss in sight.misses {
-    tops(parts, square, miss.value())
-        == big.power(miss.value(), plain_count(parts, square)) * tops(parts, square, 1)
-      and bottoms(parts, square, sight.scale.value())
-        == big.power(sight.scale.value(), plain_count(parts, square)) * bottoms(parts, square, 1)
-  } by {
-    plain_parts_make_a_power(parts, square, miss.value())
-    plain_parts_make_a_power(parts, square, sight.scale.value())
-  }
-
+  proof plain_parts_make_powers(sight, parts)
   Coverage.of_visits(sight, tally(parts, sight.misses.size))
 }
 
@@ -96,29 +87,7 @@ fn Coverage.of_visits(sight: Detection, visits: [Visits]) -> Coverage {
     visits.size,
     square => sight.all_miss(square, visits[square].plain, most).mul(others.tops[square]),
   )
-  prove every square, here in visits {
-    misses[square].value() <= big.power(sight.scale.value(), most) * others.bottom.value()
-  } by {
-    detection.missing_is_at_most_certain(
-      sight.misses[square].value(),
-      sight.scale.value(),
-      here.plain,
-      most,
-    )
-    prove others.tops[square].value() <= others.bottom.value()
-  }
-
-  prove every square, here in visits {
-    here.all_miss_is(
-      sight,
-      square,
-      misses[square].value(),
-      big.power(sight.scale.value(), most) * others.bottom.value(),
-    )
-  } by {
-    scales_cancel(sight, square, here, most, others.tops[square].value(), others.bottom.value())
-  }
-
+  proof misses_share_a_scale(sight, visits, most, others, misses)
   Coverage { misses, scale: sight.scale.pow(most).mul(others.bottom) }
 }
 

@@ -126,28 +126,7 @@ pub fn Search.searched(self) -> Searched {
   }
 
   proof squares_agree(searched, updated.squares, prior, covered)
-  prove every number, own in searched.accounts {
-    agrees(
-      updated.accounts,
-      number,
-      searched.in_all,
-      @weights.parts[number].value(),
-      @weights.whole.value(),
-      own,
-    )
-  } by {
-    account_agrees(
-      updated.accounts,
-      number,
-      searched.in_all,
-      @weights,
-      own,
-      @accounts[number].spread,
-      prior,
-      covered,
-    )
-  }
-
+  proof accounts_agree(searched, updated.accounts, self, prior, covered)
   searched
 }
 

@@ -57,6 +57,18 @@ proof fn plain_parts_make_a_power(parts: [Part], square: Int, usual: Int) {
   }
 }
 
+proof fn plain_parts_make_powers(sight: Detection, parts: [Part]) {
+  claim every square, miss in sight.misses {
+    tops(parts, square, miss.value())
+        == big.power(miss.value(), plain_count(parts, square)) * tops(parts, square, 1)
+      and bottoms(parts, square, sight.scale.value())
+        == big.power(sight.scale.value(), plain_count(parts, square)) * bottoms(parts, square, 1)
+  } by {
+    plain_parts_make_a_power(parts, square, miss.value())
+    plain_parts_make_a_power(parts, square, sight.scale.value())
+  }
+}
+
 // The chance that all of these visits miss is `top / bottom`.
 spec fn Visits.all_miss_is(self, sight: Detection, square: Int, top: Int, bottom: Int) -> Bool {
   0 <= square < sight.misses.size
@@ -90,6 +102,45 @@ proof fn scales_cancel(
   )
 
   powers_multiply(sight.scale.value(), here.plain, most)
+}
+
+// Over the scale that all squares share, each miss is at most one, and is that of its own visits.
+proof fn misses_share_a_scale(
+  sight: Detection,
+  visits: [Visits],
+  most: Int,
+  others: fraction.Common,
+  misses: [Nat],
+) {
+  require visits.size == sight.misses.size,
+    others.tops.size == visits.size,
+    misses.size == visits.size
+  require every square, here in visits {
+    here.plain <= most
+      and here.others_miss.top.value() <= here.others_miss.bottom.value()
+      and others.tops[square].value() * here.others_miss.bottom.value()
+        == here.others_miss.top.value() * others.bottom.value()
+      and misses[square].value()
+        == detection.all_miss(sight.misses[square].value(), sight.scale.value(), here.plain, most)
+          * others.tops[square].value()
+  }
+
+  spec scale = big.power(sight.scale.value(), most) * others.bottom.value()
+  claim every square, here in visits { misses[square].value() <= scale } by {
+    detection.missing_is_at_most_certain(
+      sight.misses[square].value(),
+      sight.scale.value(),
+      here.plain,
+      most,
+    )
+    prove others.tops[square].value() <= others.bottom.value()
+  }
+
+  claim every square, here in visits {
+    here.all_miss_is(sight, square, misses[square].value(), scale)
+  } by {
+    scales_cancel(sight, square, here, most, others.tops[square].value(), others.bottom.value())
+  }
 }
 
 proof fn product_without(factors: [Int], at: Int) {

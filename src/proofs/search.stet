@@ -15,6 +15,47 @@ proof fn squares_agree(searched: Searched, now: Odds, prior: Prior, covered: Cov
   claim searched.agrees_on_squares(now, prior)
 }
 
+proof fn accounts_agree(
+  searched: Searched,
+  now: Odds,
+  entered: Search,
+  prior: Prior,
+  covered: Coverage,
+) {
+  require searched.accounts.size == entered.accounts.size, now.parts.size == entered.accounts.size
+  require prior.rows.size == entered.accounts.size, prior.square_count == covered.misses.size
+  require covered.misses.size == entered.sight.misses.size
+  require searched.in_all.is_one_minus(
+    now.whole.value(),
+    prior.scale.value() * covered.scale.value(),
+  )
+  require every number, account in entered.accounts {
+    every square, part in account.spread.parts {
+      prior.rows[number][square].value()
+          * (entered.weights.whole.value() * account.spread.whole.value())
+        == entered.weights.parts[number].value() * part.value() * prior.scale.value()
+    }
+  }
+
+  require every number, account in entered.accounts {
+    now.parts[number].value() == covered.missed(prior.rows[number])
+      and searched.accounts[number].is_one_minus(
+        covered.missed(account.spread.parts),
+        account.spread.whole.value() * covered.scale.value(),
+      )
+  }
+
+  claim searched.agrees_on_accounts(now, entered.weights)
+
+  weights = entered.weights
+  prove every number, own in searched.accounts {
+    agrees(now, number, searched.in_all, weights.parts[number].value(), weights.whole.value(), own)
+  } by {
+    spread = entered.accounts[number].spread
+    account_agrees(now, number, searched.in_all, weights, own, spread, prior, covered)
+  }
+}
+
 proof fn account_agrees(
   now: Odds,
   account: Int,
