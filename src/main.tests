@@ -6,10 +6,11 @@ import server/scenarios {
 import ./drawn { Case, Draw, Swim }
 import ./model
 
-const bay = "dives 3\ndetection\n1 1/2 1\naccount 1 The log\n1 2 .\n"
+const small_bay = "dives 3\ndetection\n1 1/2 1\naccount 1 The log\n1 2 .\n"
 
-fn with_bay(scene: fn()) {
-  scenarios.run(main, autostart: false, files: [("bay", bay)], scene)
+// Runs the scene on a machine that has one file, named "bay".
+fn with_file(contents: Str, scene: fn()) {
+  scenarios.run(main, autostart: false, files: [("bay", contents)], scene)
 }
 
 fn refusal(exit_code: u8, message: Str) -> CommandResult {
@@ -17,8 +18,8 @@ fn refusal(exit_code: u8, message: Str) -> CommandResult {
 }
 
 test "show prints the report" with scenarios {
-  with_bay(() => {
-    entered = search_file.parse(bay)
+  with_file(small_bay, () => {
+    entered = search_file.parse(small_bay)
     expect run_command("show bay")
       == CommandResult { stdout: report.write(entered, entered.outlook()) }
   })
@@ -26,17 +27,17 @@ test "show prints the report" with scenarios {
 
 test "show and searched say what's wrong with a file" with scenarios {
   command = each("show other", "searched other")
-  with_bay(() => {
+  with_file(small_bay, () => {
     expect run_command(command) == refusal(2, "other: no such file or folder")
-    write_file("other", "{bay}empty A2")
+    write_file("other", "{small_bay}empty A2")
     expect run_command(command) == refusal(1, `other: line 6: "A2" isn't a square from A1 to C1`)
-    write_file("other", "{bay.replace("1/2", "1")}empty A1 B1")
+    write_file("other", "{small_bay.replace("1/2", "1")}empty A1 B1")
     expect run_command(command) == refusal(1, "other: {contradiction}")
   })
 }
 
 test "a wrong command line is refused, and help is given" with scenarios {
-  with_bay(() => {
+  with_file(small_bay, () => {
     expect run_command(
       each("", "show", "swim bay", "show bay A1", "empty bay", "searched")
     ).exit_code == 2
@@ -45,9 +46,9 @@ test "a wrong command line is refused, and help is given" with scenarios {
 }
 
 test "empty saves the dives, and prints what show then would" with scenarios {
-  with_bay(() => {
+  with_file(small_bay, () => {
     printed = run_command("empty bay b1 B1")
-    expect read_file("bay") == "{bay}empty B1 B1\n"
+    expect read_file("bay") == "{small_bay}empty B1 B1\n"
     expect printed == run_command("show bay")
     expect printed.stdout.contains("1  2/3  1/3  0\n")
   })
@@ -61,8 +62,7 @@ test "on a drawn file, empty saves just its dives or refuses them all" (draw: Dr
   dives = swims.map(swim => swim.legs(before.seabeds.size))
   after = Case { ..before, dives: before.dives + dives, left: before.left - dives.size }
   expected = if after.left < 0 { none } else { model.expected_report(after) }
-  with_bay(() => {
-    write_file("bay", before.file())
+  with_file(before.file(), () => {
     printed = run_command("empty bay {dives.map(legs => before.typed_dive(legs)).join(" ")}")
     saved = read_file("bay") else panic("the file is gone")
     if expected is some(text) {
@@ -91,21 +91,19 @@ test "on a drawn file, empty saves just its dives or refuses them all" (draw: Dr
 }
 
 test "a dive in a closed square counts, with a warning" with scenarios {
-  with_bay(() => {
-    write_file("bay", "{bay}closed B1\n")
+  with_file("{small_bay}closed B1\n", () => {
     printed = run_command("empty bay B1")
     expect printed == CommandResult {
       stdout: run_command("show bay").stdout,
       stderr: "dive: B1 is closed, but its dive was saved\n",
     }
 
-    expect read_file("bay") == "{bay}closed B1\nempty B1\n"
+    expect read_file("bay") == "{small_bay}closed B1\nempty B1\n"
   })
 }
 
 test "each closed square of each new dive gets a warning" with scenarios {
-  with_bay(() => {
-    write_file("bay", "{bay}closed B1 C1\nempty B1+C1\n")
+  with_file("{small_bay}closed B1 C1\nempty B1+C1\n", () => {
     warnings = ["B1", "C1", "C1"].map(name => "dive: {name} is closed, but its dive was saved\n")
     expect run_command("empty bay c1+a1@30%+b1 C1@0").stderr == warnings.join("")
   })
@@ -113,9 +111,9 @@ test "each closed square of each new dive gets a warning" with scenarios {
 
 test "a plain part follows later edits of the detection, and an entered chance doesn't"
     with scenarios {
-  with_bay(() => {
+  with_file(small_bay, () => {
     expect run_command("empty bay b1@50% b1").stdout.contains("1  2/3  1/3  0\n")
-    saved = "{bay}empty B1@1/2 B1\n"
+    saved = "{small_bay}empty B1@1/2 B1\n"
     expect read_file("bay") == saved
     write_file("bay", saved.replace("1 1/2 1", "1 3/4 1"))
     expect run_command("show bay").stdout.contains("1  4/5  1/5  0\n")
@@ -123,22 +121,22 @@ test "a plain part follows later edits of the detection, and an entered chance d
 }
 
 test "the help lists searched, and shows how a dive is written" with scenarios {
-  with_bay(() => {
+  with_file(small_bay, () => {
     expect run_command("--help").stdout.contains(each("searched FILE", "B1@1/4+B2+C1@0.1"))
   })
 }
 
 test "if one dive is refused, none is saved" with scenarios {
-  with_bay(() => {
+  with_file(small_bay, () => {
     expect run_command("empty bay A1 D1")
       == refusal(1, `bay: "D1" isn't a square from A1 to C1; nothing was saved`)
     expect run_command("empty bay B1 B1 B1 B1") == refusal(
       1,
       `bay: the empty dives come to 4, but the "dives" line allows 3; nothing was saved`,
     )
-    expect read_file("bay") == bay
+    expect read_file("bay") == small_bay
 
-    certain = bay.replace("1/2", "1")
+    certain = small_bay.replace("1/2", "1")
     write_file("bay", certain)
     expect run_command("empty bay A1 B1") == refusal(1, "bay: {contradiction}; nothing was saved")
     expect read_file("bay") == certain
@@ -146,7 +144,7 @@ test "if one dive is refused, none is saved" with scenarios {
 }
 
 test "empty leaves a file alone if it's missing or isn't text" with scenarios {
-  with_bay(() => {
+  with_file(small_bay, () => {
     expect run_command("empty other A1")
       == refusal(2, "other: no such file or folder; nothing was saved")
     expect read_file("other") is none
@@ -157,16 +155,16 @@ test "empty leaves a file alone if it's missing or isn't text" with scenarios {
 }
 
 test "if the report is lost, the message says that the dives weren't" with scenarios {
-  with_bay(() => {
+  with_file(small_bay, () => {
     process = start_command("empty bay A1")
     process.close_output()
     expect process.wait_for_exit(1m) == 3
-    expect read_file("bay") == "{bay}empty A1\n"
+    expect read_file("bay") == "{small_bay}empty A1\n"
   })
 }
 
 test "show and searched say so if their report is lost" with scenarios {
-  with_bay(() => {
+  with_file(small_bay, () => {
     process = start_command(each("show bay", "searched bay"))
     process.close_output()
     expect process.wait_for_exit(1m) == 3
@@ -182,11 +180,11 @@ table Concurrent | arguments: Str {
 
 test "two commands at once act as if one ran after the other" with scenarios {
   (first, second) = (each(Concurrent.all), each(Concurrent.all))
-  with_bay(() => check_concurrent(first.arguments, second.arguments))
+  with_file(small_bay, () => check_concurrent(first.arguments, second.arguments))
 }
 
 test "whatever fails, all of the dives are saved or none" with scenarios {
-  with_bay(() => check_all_or_nothing("empty bay A1 B1", reads: ["show bay"]))
+  with_file(small_bay, () => check_all_or_nothing("empty bay A1 B1", reads: ["show bay"]))
 }
 
 const harbor = """
@@ -213,8 +211,7 @@ fn output_of(command: Str, warnings: Str = "") -> Text {
 }
 
 test "a murky dive, a long swim and an abandoned dive are entered" with scenarios {
-  with_bay(() => {
-    write_file("bay", "dives 6\n\n{harbor}")
+  with_file("dives 6\n\n{harbor}", () => {
     expect output_of("empty bay b1@25%") == """
       Empty dives: B1@1/4
       Dives left: 5 of 6
@@ -289,8 +286,7 @@ test "a murky dive, a long swim and an abandoned dive are entered" with scenario
 }
 
 test "a square is ruled out by its dive's chance, and not by its detection" with scenarios {
-  with_bay(() => {
-    write_file("bay", "dives 4\n\n{harbor}empty B1@100% A1@0.5\n")
+  with_file("dives 4\n\n{harbor}empty B1@100% A1@0.5\n", () => {
     expect output_of("show bay") == """
       Empty dives: A1@1/2, B1@1
       Dives left: 2 of 4
@@ -321,10 +317,9 @@ test "a square is ruled out by its dive's chance, and not by its detection" with
 }
 
 test "searched lists every account as entered, even one with no weight" with scenarios {
-  with_bay(() => {
-    tale = "account 0 A folk tale\n  1  .  .\n  1  .  .\n"
-    dives = "empty B2 B1@75% b2+b1 B1@0.3\nempty B1 B1+B2 B1@6/8 A2+C1@1\n"
-    write_file("bay", "dives 8\n\n{harbor}\n{tale}\n{dives}")
+  tale = "account 0 A folk tale\n  1  .  .\n  1  .  .\n"
+  dives = "empty B2 B1@75% b2+b1 B1@0.3\nempty B1 B1+B2 B1@6/8 A2+C1@1\n"
+  with_file("dives 8\n\n{harbor}\n{tale}\n{dives}", () => {
     expect output_of("searched bay") == """
       Empty dives: B1, B1+B2 (2 times), B1@3/10, B1@3/4 (2 times), C1@1+A2, B2
       Dives left: 0 of 8
@@ -345,8 +340,7 @@ test "searched lists every account as entered, even one with no weight" with sce
 }
 
 test "a wrong dive is quoted as it was typed, and leaves the bay unsearched" with scenarios {
-  with_bay(() => {
-    write_file("bay", "dives 6\n\n{harbor}")
+  with_file("dives 6\n\n{harbor}", () => {
     expect run_command("empty bay B1@30% B2+b2@1/2")
       == refusal(1, `bay: "B2+b2@1/2" names a square twice; nothing was saved`)
     too_high = `in "A1+B1@30", the chance for B1 is over 1; for a percentage, add %`
@@ -371,8 +365,7 @@ test "a wrong dive is quoted as it was typed, and leaves the bay unsearched" wit
 }
 
 test "a promise has a dive until it's kept, which an abandoned dive doesn't do" with scenarios {
-  with_bay(() => {
-    write_file("bay", "dives 5\n\n{harbor}promised c1 B1\npromised C1\n")
+  with_file("dives 5\n\n{harbor}promised c1 B1\npromised C1\n", () => {
     expect output_of("show bay") == """
       Empty dives: none yet
       Dives left: 5 of 5
@@ -477,8 +470,7 @@ test "a promise has a dive until it's kept, which an abandoned dive doesn't do" 
 }
 
 test "promises can take every dive, even in a square with no chance" with scenarios {
-  with_bay(() => {
-    write_file("bay", "dives 2\n\n{harbor}promised A2 C1\n")
+  with_file("dives 2\n\n{harbor}promised A2 C1\n", () => {
     expect output_of("show bay") == """
       Empty dives: none yet
       Dives left: 2 of 2
@@ -511,11 +503,8 @@ test "promises can take every dive, even in a square with no chance" with scenar
 
 test "promised dives are planned when none could find the wreck, and the rest are spare"
     with scenarios {
-  with_bay(() => {
-    write_file(
-      "bay",
-      "dives 4\n\ndetection\n  0  1/2  1/2\n\naccount 1 The harbor log\n  1  .  .\n\npromised C1 B1\n",
-    )
+  hopeless = "detection\n  0  1/2  1/2\n\naccount 1 The harbor log\n  1  .  .\n"
+  with_file("dives 4\n\n{hopeless}\npromised C1 B1\n", () => {
     expect output_of("show bay") == """
       Empty dives: none yet
       Dives left: 4 of 4
@@ -545,18 +534,15 @@ test "promised dives are planned when none could find the wreck, and the rest ar
 }
 
 test "a wrong promise is refused by every command" with scenarios {
-  with_bay(() => {
-    word = each("D1", "B1+B2")
-    write_file("bay", "dives 5\n\n{harbor}promised B1 {word}\n")
-    message = "bay: line 16: \"{word}\" isn't a square from A1 to C2"
-    expect run_command(each("show bay", "searched bay")) == refusal(1, message)
-    expect run_command("empty bay A1") == refusal(1, "{message}; nothing was saved")
-  })
+  word = each("D1", "B1+B2")
+  expect_every_command_refuses(
+    "dives 5\n\n{harbor}promised B1 {word}\n",
+    "line 16: \"{word}\" isn't a square from A1 to C2",
+  )
 }
 
 test "a dive is saved even if it leaves too few for the promises" with scenarios {
-  with_bay(() => {
-    write_file("bay", "dives 2\n\n{harbor}promised A2 C1 C2\n")
+  with_file("dives 2\n\n{harbor}promised A2 C1 C2\n", () => {
     printed = output_of("empty bay B1")
     expect printed.starts_with("Empty dives: B1\nDives left: 1 of 2\nStill promised: C1, A2, C2\n")
     expect printed.ends_with("""
@@ -572,8 +558,7 @@ test "a dive is saved even if it leaves too few for the promises" with scenarios
 }
 
 fn expect_every_command_refuses(file: Str, message: Str) {
-  with_bay(() => {
-    write_file("bay", file)
+  with_file(file, () => {
     expect run_command("show bay") == refusal(1, "bay: {message}")
     expect run_command("searched bay") == refusal(1, "bay: {message}")
     expect run_command("empty bay A1") == refusal(1, "bay: {message}; nothing was saved")
@@ -620,10 +605,9 @@ test "a weight with a space for its thousands is refused" with scenarios {
 }
 
 test "a file that comes close to all three slips is read as before" with scenarios {
-  with_bay(() => {
-    chances = "detection\n\t1\t50%\t# the shore\n\t 1/2\t0.5\n"
-    survey = "account 75% 1907 survey\n2\t1\t\n.\t1\n"
-    write_file("bay", "dives 2\n{chances}{survey}account 1/4 Diver\n  0    50%\n  1/4  0.25\n")
+  chances = "detection\n\t1\t50%\t# the shore\n\t 1/2\t0.5\n"
+  survey = "account 75% 1907 survey\n2\t1\t\n.\t1\n"
+  with_file("dives 2\n{chances}{survey}account 1/4 Diver\n  0    50%\n  1/4  0.25\n", () => {
     expect output_of("show bay") == """
       Empty dives: none yet
       Dives left: 2 of 2
@@ -656,8 +640,7 @@ test "a file that comes close to all three slips is read as before" with scenari
 const three_squares = "detection\n  1/2  1/2  1/2\naccount 1 Log\n  8  1  1\n"
 
 test "the report says when too few dives are left for a promise" with scenarios {
-  with_bay(() => {
-    write_file("bay", "dives 3\n{three_squares}promised B1 C1\n")
+  with_file("dives 3\n{three_squares}promised B1 C1\n", () => {
     expect output_of("empty bay A1 A1") == """
       Empty dives: A1 (2 times)
       Dives left: 1 of 3
@@ -686,8 +669,7 @@ test "the report says when too few dives are left for a promise" with scenarios 
 }
 
 test "the report says when a promised square is closed, even with no dives left" with scenarios {
-  with_bay(() => {
-    write_file("bay", "dives 1\n{three_squares}promised C1 B1 A1\nclosed A1\nempty B1\n")
+  with_file("dives 1\n{three_squares}promised C1 B1 A1\nclosed A1\nempty B1\n", () => {
     expect output_of("show bay") == """
       Empty dives: B1
       Dives left: 0 of 1
@@ -715,8 +697,7 @@ test "the report says when a promised square is closed, even with no dives left"
 test "dives that would rule out every square leave the file as it was, to be shown as before"
     with scenarios {
   file = "dives 3\ndetection\n  1  100%\naccount 1 Diver #2\n  1  3\n"
-  with_bay(() => {
-    write_file("bay", file)
+  with_file(file, () => {
     expect run_command("empty bay A1 B1") == refusal(1, "bay: {contradiction}; nothing was saved")
     expect read_file("bay") == file
     expect output_of("show bay") == """
@@ -748,8 +729,7 @@ test "dives that would rule out every square leave the file as it was, to be sho
 
 test "an abandoned dive counts toward those that the file allows" with scenarios {
   file = "dives 2\ndetection\n  1/2  1/2\naccount 1 Log\n  1  1\nempty A1@0\n"
-  with_bay(() => {
-    write_file("bay", file)
+  with_file(file, () => {
     too_many = `the empty dives come to 3, but the "dives" line allows 2`
     expect run_command("empty bay A1 B1") == refusal(1, "bay: {too_many}; nothing was saved")
     expect read_file("bay") == file
@@ -759,8 +739,7 @@ test "an abandoned dive counts toward those that the file allows" with scenarios
 test "odds near 0 or 1 aren't rounded to them, and accounts that tie keep their order"
     with scenarios {
   accounts = "account 1 Log\r  1999  1\raccount 1 Diver\r  1  .\r"
-  with_bay(() => {
-    write_file("bay", "dives 2\rdetection\r  0  1/2\r{accounts}closed B1 # the ferry lane\r")
+  with_file("dives 2\rdetection\r  0  1/2\r{accounts}closed B1 # the ferry lane\r", () => {
     expect output_of("show bay") == """
       Empty dives: none yet
       Dives left: 2 of 2
@@ -785,8 +764,7 @@ test "odds near 0 or 1 aren't rounded to them, and accounts that tie keep their 
 
 test "where detection is certain, only a plain dive rules the square out" with scenarios {
   file = "dives 3\ndetection\n  100%  100%  1/2\naccount 1 Log\n  1  1  1\nempty A1 B1@1/2\n"
-  with_bay(() => {
-    write_file("bay", file)
+  with_file(file, () => {
     expect output_of("show bay") == """
       Empty dives: A1, B1@1/2
       Dives left: 1 of 3
