@@ -19,10 +19,21 @@ const valid = """
   empty A1
   """
 
-// Returns the complaint about the valid file, once a part of it has been replaced.
-fn complaint(part: Str, replacement: Str) -> Text {
-  _ = parse(valid.replace(part, replacement)) catch e { return "{e}" }
+// Returns the message of the mistake that this reading fails with, or "none" if it succeeds.
+fn complaint_from<T>(read: fn() -> T fails Mistake) -> Text {
+  _ = read() catch e { return "{e}" }
   "none"
+}
+
+fn complaint(file: Str) -> Text { complaint_from(() => parse(file)) }
+
+// Returns the complaint about the valid file, once a part of it has been replaced.
+fn complaint_after_edit(part: Str, replacement: Str) -> Text {
+  complaint(valid.replace(part, replacement))
+}
+
+fn dive_complaint(word: Str) -> Text {
+  complaint_from(() => parse_dive(none, word, Grid { columns: 2, rows: 2 }))
 }
 
 test "every part of a file is read" {
@@ -65,57 +76,62 @@ test "entries may come in any order" {
 }
 
 test "a line that's out of place is refused" {
-  expect complaint("closed", "close")
+  expect complaint_after_edit("closed", "close")
     == `line 13: "close" isn't one of dives, detection, account, closed, empty, promised`
-  expect complaint("closed b1", "closed b1\n1 2")
+  expect complaint_after_edit("closed b1", "closed b1\n1 2")
     == `line 14: a row of numbers belongs under "detection" or "account"`
-  expect complaint("closed b1", "dives 4") == `line 13: this is a second "dives" line`
-  expect complaint("closed b1", "detection") == `line 13: this is a second "detection" line`
-  expect complaint(valid, "") == `there's no "dives" line`
-  expect complaint(valid, "dives 1") == `there's no "detection" line`
+  expect complaint_after_edit("closed b1", "dives 4") == `line 13: this is a second "dives" line`
+  expect complaint_after_edit("closed b1", "detection")
+    == `line 13: this is a second "detection" line`
+  expect complaint("") == `there's no "dives" line`
+  expect complaint("dives 1") == `there's no "detection" line`
 }
 
 test "a wrong number of dives is refused" {
-  expect complaint(
+  expect complaint_after_edit(
     "dives 3",
     each("dives", "dives -1", "dives 1.5", "dives 3 4", "dives " + "9".repeat(18)),
   ) == `line 1: "dives" needs one whole number, as in "dives 6"`
-  expect complaint("dives 3", "dives 2")
+  expect complaint_after_edit("dives 3", "dives 2")
     == `the empty dives come to 3, but the "dives" line allows 2`
 }
 
 test "a wrong chance of detection is refused" {
-  expect complaint("0.25", each("25", "101%", "5/4"))
+  expect complaint_after_edit("0.25", each("25", "101%", "5/4"))
     == "line 4: the chance for B2 is over 1; for a percentage, add %"
-  expect complaint("0.25", "0,25") == `line 4: "0,25" isn't a number such as 3, 3/4, 0.75 or 75%`
-  expect complaint("1/2", "-1/2") == `line 3: "-1/2" isn't a number such as 3, 3/4, 0.75 or 75%`
-  expect complaint("0.25", "") == "line 4: this row has 1 number, but the bay's rows have 2"
-  expect complaint("detection", each("detection 1/2", "detection\nclosed A1\naccount 1 a"))
-    == `line 2: "detection" needs its rows of chances on the lines below it`
+  expect complaint_after_edit("0.25", "0,25")
+    == `line 4: "0,25" isn't a number such as 3, 3/4, 0.75 or 75%`
+  expect complaint_after_edit("1/2", "-1/2")
+    == `line 3: "-1/2" isn't a number such as 3, 3/4, 0.75 or 75%`
+  expect complaint_after_edit("0.25", "")
+    == "line 4: this row has 1 number, but the bay's rows have 2"
+  expect complaint_after_edit(
+    "detection",
+    each("detection 1/2", "detection\nclosed A1\naccount 1 a"),
+  ) == `line 2: "detection" needs its rows of chances on the lines below it`
 }
 
 test "a wrong account is refused" {
-  expect complaint("1 The log", "1")
+  expect complaint_after_edit("1 The log", "1")
     == `line 10: "account" needs a weight and a name, as in "account 3 The log"`
-  expect complaint("1 The log", "The log")
+  expect complaint_after_edit("1 The log", "The log")
     == `line 10: "The" isn't a number such as 3, 3/4, 0.75 or 75%`
-  expect complaint("The log", "ο Σφουγγαράς #2")
+  expect complaint_after_edit("The log", "ο Σφουγγαράς #2")
     == `line 10: there's already an account named "ο Σφουγγαράς #2"`
-  expect complaint(". 1", ". 0") == "line 10: this account gives no square any chance"
-  expect complaint(". 1", "") == "line 10: this has 1 row, but the bay has 2"
-  expect complaint(valid, "dives 1\ndetection\n1\n" + each("", "account 0 a\n1"))
+  expect complaint_after_edit(". 1", ". 0") == "line 10: this account gives no square any chance"
+  expect complaint_after_edit(". 1", "") == "line 10: this has 1 row, but the bay has 2"
+  expect complaint("dives 1\ndetection\n1\n" + each("", "account 0 a\n1"))
     == "there's no account with a weight above zero"
 }
 
 test "of several mistakes, a missing % comes after the accounts' others, and before the squares'" {
   slip = valid.replace("2 1\n", "2% 1\n")
   lacks_percent = `line 7: "1" has no %, but another number in this account's rows has one`
-  expect complaint(valid, slip.replace("b1", "C1")) == lacks_percent
-  expect complaint(valid, slip.replace("account 3", "account 0").replace("account 1", "account 0"))
+  expect complaint(slip.replace("b1", "C1")) == lacks_percent
+  expect complaint(slip.replace("account 3", "account 0").replace("account 1", "account 0"))
     == lacks_percent
-  expect complaint(valid, slip.replace(". 1", ". 0"))
-    == "line 10: this account gives no square any chance"
-  expect complaint(valid, slip.replace(". 1", ". 1,5"))
+  expect complaint(slip.replace(". 1", ". 0")) == "line 10: this account gives no square any chance"
+  expect complaint(slip.replace(". 1", ". 1,5"))
     == `line 11: "1,5" isn't a number such as 3, 3/4, 0.75 or 75%`
 }
 
@@ -150,7 +166,7 @@ test "accounts are refused just when a % may be missing, at the first number tha
     }
   }
 
-  expect complaint(valid, lines.join("\n")) == (slips.first() else "none")
+  expect complaint(lines.join("\n")) == (slips.first() else "none")
 }
 
 // Each way to fill some of a row's three cells in a spreadsheet.
@@ -190,7 +206,7 @@ test "a pasted sheet is read just when every row has the same cells filled" {
         (chances, shares) = if is_account { (typed, pasted) } else { (pasted, typed) }
         file = "dives 1\ndetection\n{chances}account 1 Log\n{shares}"
         expected = complaint_about_sheet(sheet, if is_account { 7 } else { 3 }, ending.count("\n"))
-        expect complaint(valid, file) == expected
+        expect complaint(file) == expected
         if expected == "none" { expect parse(file) == parse(file.replace(pasted, typed)) }
       }
     }
@@ -198,16 +214,16 @@ test "a pasted sheet is read just when every row has the same cells filled" {
 }
 
 test "rows that were lined up by hand with uneven tabs are refused" {
-  expect complaint(" ", "\u{a0}\t").starts_with("line 4: this row's tabs")
+  expect complaint_after_edit(" ", "\u{a0}\t").starts_with("line 4: this row's tabs")
 }
 
 test "a tab isn't matched by a space in the next row" {
   rows = each("1\t1\n1 1", "1 1\n1\t1", "\t1 1\n 1\t1")
-  expect complaint(valid, "dives 1\ndetection\n{rows}").starts_with("line 4: this row's tabs")
+  expect complaint("dives 1\ndetection\n{rows}").starts_with("line 4: this row's tabs")
 }
 
 test "a Greek name is the same name in capitals" {
-  expect complaint("The log", "Ο ΣΦΟΥΓΓΑΡΑΣ #2")
+  expect complaint_after_edit("The log", "Ο ΣΦΟΥΓΓΑΡΑΣ #2")
     == `line 10: there's already an account named "Ο ΣΦΟΥΓΓΑΡΑΣ #2"`
 }
 
@@ -237,14 +253,14 @@ test "two accounts clash just when their names have the same letters" (one: Name
       "none"
     }
 
-    expect complaint("The log", "{small}\n1 1\n1 1\naccount 1 {capital}") == expected
+    expect complaint_after_edit("The log", "{small}\n1 1\n1 1\naccount 1 {capital}") == expected
   }
 }
 
 test "the rest of a weight isn't taken for the start of a name" {
-  expect complaint("1 The log", "50 % The log")
+  expect complaint_after_edit("1 The log", "50 % The log")
     == `line 10: a weight has no spaces, and a name can't begin with "%"`
-  expect complaint("1 The log", "1 1/2 The log")
+  expect complaint_after_edit("1 The log", "1 1/2 The log")
     == `line 10: a weight has no spaces, and a name can't begin with "1/2"`
 }
 
@@ -278,7 +294,7 @@ test "a number with its thousands spaced is refused, wherever it is" (number: Th
       expect parse(valid.replace(". 1", ". {spaced}")) fails Mistake { line: some(11), .. }
       expect parse(valid.replace("dives 3", "dives {spaced}")) fails Mistake { line: some(1), .. }
       word = unicode.words(spaced)[1]
-      expect complaint("account 1", "account {spaced}")
+      expect complaint_after_edit("account 1", "account {spaced}")
         == "line 10: a weight has no spaces, and a name can't begin with \"{word}\""
     }
   }
@@ -287,10 +303,10 @@ test "a number with its thousands spaced is refused, wherever it is" (number: Th
 test "a name may begin with any number of digits but three" {
   digits = each("000000", "480123").first_bytes(each(1..=6))
   refusal = "line 10: a weight has no spaces, and a name can't begin with \"{digits}\""
-  expect complaint("The log", digits + each("", " BC wreck"))
+  expect complaint_after_edit("The log", digits + each("", " BC wreck"))
     == if digits.size == 3 { refusal } else { "none" }
   for name in ["{digits}BC", "#{digits}", "Wreck {digits}"] {
-    expect complaint("The log", name) == "none"
+    expect complaint_after_edit("The log", name) == "none"
   }
 }
 
@@ -302,28 +318,24 @@ test "a name may begin with a year, a date or an ordinal" {
 }
 
 test "a wrong square is refused" {
-  expect complaint("b1", "C1") == `line 13: "C1" isn't a square from A1 to B2`
-  expect complaint("A2", "Β2") == `line 14: "Β2" isn't a square from A1 to B2, in Latin letters`
-  expect complaint("b1", "") == `line 13: "closed" needs a square, as in "closed A1"`
+  expect complaint_after_edit("b1", "C1") == `line 13: "C1" isn't a square from A1 to B2`
+  expect complaint_after_edit("A2", "Β2")
+    == `line 14: "Β2" isn't a square from A1 to B2, in Latin letters`
+  expect complaint_after_edit("b1", "") == `line 13: "closed" needs a square, as in "closed A1"`
 }
 
 test "closed takes only plain squares, and a wrong dive names its line" {
   word = each("A1+B1", "B1@1")
-  expect complaint("b1", word) == "line 13: \"{word}\" isn't a square from A1 to B2"
-  expect complaint("A2", "A2+a2") == `line 14: "A2+a2" names a square twice`
+  expect complaint_after_edit("b1", word) == "line 13: \"{word}\" isn't a square from A1 to B2"
+  expect complaint_after_edit("A2", "A2+a2") == `line 14: "A2+a2" names a square twice`
 }
 
 test "promised takes its squares as closed does, with the same refusals" {
   expect parse("promised b2 A1  # to the mayor\n{valid}\npromised B2").ever_promised == [3, 0, 3]
   wrong = each("", "C1", "A1 A3", "Β2", "A1+B1", "B1@1", "A1\n1 2")
-  expect complaint("b1", wrong) != "none"
-  expect complaint("closed b1", "promised {wrong}")
-    == complaint("b1", wrong).replace("closed", "promised")
-}
-
-fn dive_complaint(word: Str) -> Text {
-  _ = parse_dive(none, word, Grid { columns: 2, rows: 2 }) catch e { return "{e}" }
-  "none"
+  expect complaint_after_edit("b1", wrong) != "none"
+  expect complaint_after_edit("closed b1", "promised {wrong}")
+    == complaint_after_edit("b1", wrong).replace("closed", "promised")
 }
 
 test dive_complaint {
