@@ -43,28 +43,31 @@ pub type Pick = Int where 0 <= it < 60
 pub data Seabed { chance: Chance, is_closed: Bool }
 
 // A dive's way through one square, with its own chance there if one was entered.
-pub data Leg { square: Pick, chance: Chance? = none }
-type Legs = List<Leg> where 1 <= it.size <= 3
-pub type Swim = plain(Pick) | detailed(Legs)
+pub data DrawnPart { square: Pick, chance: Chance? = none }
+type DrawnParts = List<DrawnPart> where 1 <= it.size <= 3
+pub type DrawnDive = plain(Pick) | detailed(DrawnParts)
 
-// Fits the dive to a bay, leaving out any leg that would come back to a square.
-pub fn Swim.legs(self, square_count: Int) -> List<Leg> {
-  drawn: List<Leg> = match self {
-    :plain(square) => [Leg { square }]
-    :detailed(legs) => legs
+// Dives to add to a search that may have some already.
+pub type NewDives = List<DrawnDive> where 1 <= it.size <= 5
+
+// Fits the dive to a bay, leaving out any part that would come back to a square.
+pub fn DrawnDive.fitted(self, square_count: Int) -> List<DrawnPart> {
+  drawn: List<DrawnPart> = match self {
+    :plain(square) => [DrawnPart { square }]
+    :detailed(parts) => parts
   }
 
-  var fitted = List<Leg>()
-  for leg in drawn {
-    square = leg.square % square_count
-    if fitted.all(other => other.square != square) { fitted.push(Leg { ..leg, square }) }
+  var fitted = List<DrawnPart>()
+  for part in drawn {
+    square = part.square % square_count
+    if fitted.all(other => other.square != square) { fitted.push(DrawnPart { ..part, square }) }
   }
 
   fitted
 }
 
 // If an account's shares of the bay are all zero, its `favorite` square gets one.
-data Story { weight: Number, shares: [Number; 12], favorite: Pick }
+data DrawnAccount { weight: Number, shares: [Number; 12], favorite: Pick }
 
 // All that Unicode says must end a line.
 pub table LineEnd | text: Str {
@@ -109,23 +112,24 @@ pub data Draw {
   columns: Columns,
   rows: Rows,
   seabeds: [Seabed; 12],
-  first: Story,
-  others: [Story?; 3],
-  dives: [Swim?; 6],
+  first: DrawnAccount,
+  others: [DrawnAccount?; 3],
+  dives: [DrawnDive?; 6],
   promised: [Pick?; 6],
   left: DivesLeft,
   style: Style,
 }
 
-pub data Told { name: Text, weight: Number, shares: List<Number> }
+// An account that has been fitted to its bay, with a share for each square.
+pub data CaseAccount { name: Text, weight: Number, shares: List<Number> }
 
 // A valid search, though its dives may be a contradiction. Squares are in reading order.
 pub data Case {
   columns: Int,
   rows: Int,
   seabeds: List<Seabed>,
-  accounts: List<Told>,
-  dives: List<List<Leg>>,
+  accounts: List<CaseAccount>,
+  dives: List<List<DrawnPart>>,
   promised: List<Int>,  // in any order, and perhaps repeated
   left: Int,
   style: Style,
@@ -138,11 +142,11 @@ pub fn Draw.case(self) -> Case { @case_in(@columns, @rows) }
 
 pub fn Draw.case_in(self, columns: Side, rows: Side) -> Case {
   count = columns * rows
-  var accounts = List<Told>()
-  for number, story in [@first] + @others.filter_map(story => story) {
-    var shares = List.filled_by(count, square => story.shares[square % 12])
-    if shares.all(share => share.top == 0) { shares[story.favorite % count] = :one }
-    accounts.push(Told { name: account_names[number], weight: story.weight, shares })
+  var accounts = List<CaseAccount>()
+  for number, account in [@first] + @others.filter_map(other => other) {
+    var shares = List.filled_by(count, square => account.shares[square % 12])
+    if shares.all(share => share.top == 0) { shares[account.favorite % count] = :one }
+    accounts.push(CaseAccount { name: account_names[number], weight: account.weight, shares })
   }
 
   if accounts.all(account => account.weight.top == 0) { accounts[0].weight = :one }
@@ -151,7 +155,7 @@ pub fn Draw.case_in(self, columns: Side, rows: Side) -> Case {
     rows,
     seabeds: List.filled_by(count, square => @seabeds[square % 12]),
     accounts,
-    dives: @dives.filter_map(dive => dive).map(dive => dive.legs(count)),
+    dives: @dives.filter_map(dive => dive).map(dive => dive.fitted(count)),
     promised: @promised.filter_map(pick => pick).map(pick => pick % count),
     left: @left,
     style: @style,
@@ -172,9 +176,9 @@ fn Case.typed(self, square: Int) -> Text {
   if @style.has_lower_case { @name(square).lower_ascii() } else { @name(square) }
 }
 
-pub fn Case.typed_dive(self, legs: [Leg]) -> Text {
-  legs
-    .map(leg => @typed(leg.square) + (leg.chance.map(chance => "@{chance.text}") else ""))
+pub fn Case.typed_dive(self, parts: [DrawnPart]) -> Text {
+  parts
+    .map(part => @typed(part.square) + (part.chance.map(chance => "@{chance.text}") else ""))
     .join("+")
 }
 
@@ -201,7 +205,7 @@ pub fn Case.file(self) -> Text {
   }
 
   if @dives.size > 0 {
-    entries.push(@lines_of("empty", @dives.map(legs => @typed_dive(legs))))
+    entries.push(@lines_of("empty", @dives.map(parts => @typed_dive(parts))))
   }
 
   first = @style.first_entry % entries.size

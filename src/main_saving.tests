@@ -3,7 +3,7 @@ import server/scenarios {
   CommandResult, check_all_or_nothing, check_concurrent, read_file, run_command, start_command,
   write_file,
 }
-import ./drawn { Case, Draw, Swim }
+import ./drawn { Case, Draw, NewDives }
 import ./main { no_square_left, refusal, small_bay, with_file }
 import ./model
 import ./search_file
@@ -56,20 +56,23 @@ test "if the report is lost, the message says that the dives weren't" with scena
   })
 }
 
-type NewDives = List<Swim> where 1 <= it.size <= 3
+// A drawn search has four dives left at most, so longer lists would seldom get as far as a save.
+type FewNewDives = NewDives where it.size <= 3
 
-test "on a drawn file, empty saves just its dives or refuses them all" (draw: Draw, swims: NewDives)
-    with scenarios {
+test "on a drawn file, empty saves just its dives or refuses them all" (
+  draw: Draw,
+  new_dives: FewNewDives,
+) with scenarios {
   before = draw.case()
-  dives = swims.map(swim => swim.legs(before.seabeds.size))
+  dives = new_dives.map(made => made.fitted(before.seabeds.size))
   after = Case { ..before, dives: before.dives + dives, left: before.left - dives.size }
   expected = if after.left < 0 { none } else { model.expected_report(after) }
   with_file(before.file(), () => {
-    printed = run_command("empty bay {dives.map(legs => before.typed_dive(legs)).join(" ")}")
+    printed = run_command("empty bay {dives.map(parts => before.typed_dive(parts)).join(" ")}")
     saved = read_file("bay") else panic("the file is gone")
     if expected is some(text) {
       warnings = dives
-        .flat_map(legs => legs.map(leg => leg.square).sorted())
+        .flat_map(parts => parts.map(part => part.square).sorted())
         .filter(square => before.seabeds[square].is_closed)
         .map(square => "dive: {before.name(square)} is closed, but its dive was saved\n")
       expect printed == CommandResult { stdout: text, stderr: warnings.join("") }

@@ -1,7 +1,7 @@
 // Compares the printed reports with a slow model that's written from the spec's words. The model
 // applies Bayes' rule one dive at a time and tries every allocation, with fractions of its own.
 import big { Nat }
-import ./drawn { Case, Draw, Leg, Number, Pick, Seabed }
+import ./drawn { Case, Draw, DrawnPart, Number, Pick, Seabed }
 import ./report
 import ./search { Contradiction }
 import ./search_file
@@ -70,8 +70,8 @@ fn first_standings(case: Case) -> List<Ratio> {
   shares_of(case.accounts.map(account => account.weight))
 }
 
-fn chance_of(case: Case, leg: Leg) -> Ratio {
-  value_of(leg.chance else case.seabeds[leg.square].chance)
+fn chance_of(case: Case, part: DrawnPart) -> Ratio {
+  value_of(part.chance else case.seabeds[part.square].chance)
 }
 
 // Returns the chance of each account and square together, or none if the dives are impossible.
@@ -81,10 +81,10 @@ fn joint_odds(case: Case) -> List<List<Ratio>>? {
     odds.push(shares_of(case.accounts[number].shares).map(share => weight.times(share)))
   }
 
-  for legs in case.dives {
+  for parts in case.dives {
     for edit row in odds {
-      for leg in legs {
-        row[leg.square] = row[leg.square].times(chance_of(case, leg).complement())
+      for part in parts {
+        row[part.square] = row[part.square].times(chance_of(case, part).complement())
       }
     }
 
@@ -110,8 +110,8 @@ fn success(case: Case, map: [Ratio], square: Int, dives: Int) -> Ratio {
 }
 
 fn is_still_promised(case: Case, square: Int) -> Bool {
-  visits = case.dives.flat_map(legs => legs.filter(leg => leg.square == square))
-  case.promised.has(square) and visits.all(leg => leg.chance?.top == 0)
+  visits = case.dives.flat_map(parts => parts.filter(part => part.square == square))
+  case.promised.has(square) and visits.all(part => part.chance?.top == 0)
 }
 
 // `dives` has the square of each dive, in reading order. `kept` counts the promises that they keep.
@@ -168,22 +168,24 @@ fn map_text(case: Case, cells: [Text]) -> Text {
 }
 
 // Millionths are fine enough to tell the drawn chances apart.
-fn sort_key(legs: [Leg]) -> List<(Int, Int)> {
-  legs
-    .map(leg => (Int(leg.square), leg.chance.map(own => own.top * 1_000_000 / own.bottom) else -1))
+fn sort_key(parts: [DrawnPart]) -> List<(Int, Int)> {
+  parts
+    .map(
+      part => (Int(part.square), part.chance.map(own => own.top * 1_000_000 / own.bottom) else -1)
+    )
     .sorted()
 }
 
-fn dive_text(case: Case, legs: [Leg]) -> Text {
-  parts = legs.sorted_by(leg => leg.square).map(leg => {
-    case.name(leg.square) + (leg.chance.map(own => "@{value_of(own).written()}") else "")
+fn dive_text(case: Case, parts: [DrawnPart]) -> Text {
+  words = parts.sorted_by(part => part.square).map(part => {
+    case.name(part.square) + (part.chance.map(own => "@{value_of(own).written()}") else "")
   })
 
-  parts.join("+")
+  words.join("+")
 }
 
 fn dives_text(case: Case) -> Text {
-  words = case.dives.sorted_by(legs => sort_key(legs)).map(legs => dive_text(case, legs))
+  words = case.dives.sorted_by(parts => sort_key(parts)).map(parts => dive_text(case, parts))
   places = words.chunks_by(word => word).map(same => {
     if same.size == 1 { copy same[0] } else { "{same[0]} ({same.size} times)" }
   })
@@ -263,9 +265,9 @@ pub fn expected_report(case: Case) -> Text? {
 // Each dive adds its chance of spotting a wreck that the earlier ones missed.
 fn spotted(case: Case, square: Int) -> Ratio {
   var seen = ratio(0, 1)
-  for legs in case.dives {
-    leg = legs.first_where(leg => leg.square == square) else continue
-    seen = seen.plus(seen.complement().times(chance_of(case, leg)))
+  for parts in case.dives {
+    part = parts.first_where(part => part.square == square) else continue
+    seen = seen.plus(seen.complement().times(chance_of(case, part)))
   }
 
   seen
@@ -315,8 +317,8 @@ test "the reports match the model, in any order of the dives" (draw: Draw) {
   expected = expected_reports(case)
   expect printed(case) == expected
   expect printed(Case { ..case, dives: case.dives.reversed() }) == expected
-  expect printed(Case { ..case, dives: case.dives.sorted_by(legs => sort_key(legs)) }) == expected
-  expect printed(Case { ..case, dives: case.dives.map(legs => legs.reversed()) }) == expected
+  expect printed(Case { ..case, dives: case.dives.sorted_by(parts => sort_key(parts)) }) == expected
+  expect printed(Case { ..case, dives: case.dives.map(parts => parts.reversed()) }) == expected
 }
 
 test "the reports match the model with no promises, and dive next at the best open square" (
@@ -353,7 +355,7 @@ test "the reports match the model on the edge of a contradiction" (draw: Draw, s
     if spared is some(pick) and pick % case.seabeds.size == square { continue }
     if case.accounts.any(account => account.weight.top > 0 and account.shares[square].top > 0) {
       case.seabeds[square].chance = :one_as_percent
-      case.dives.push([Leg { square }])
+      case.dives.push([DrawnPart { square }])
     }
   }
 

@@ -1,4 +1,4 @@
-import ./drawn { Case, Draw, Leg, Number, Swim }
+import ./drawn { Case, Draw, DrawnPart, NewDives, Number }
 import ./samples { dives_of, fractions, odds_text }
 
 const valid = """
@@ -373,27 +373,25 @@ test "empty dives are added on a line of their own, which ends as the others do"
   expect with_empty_dives(each("a\rb", "a\rb\r"), bay, dives_of("B1")) == "a\rb\rempty B1\r"
 }
 
-fn dive_along(legs: [Leg]) -> Dive {
-  parts = legs.map(leg => Part {
-    square: leg.square,
-    chance: leg.chance.map(own => fractions("{own.top}/{own.bottom}")[0].reduced()),
+fn dive_of(drawn_parts: [DrawnPart]) -> Dive {
+  parts = drawn_parts.map(part => Part {
+    square: part.square,
+    chance: part.chance.map(own => fractions("{own.top}/{own.bottom}")[0].reduced()),
   })
 
   Dive.of_parts(parts) else panic("a drawn dive has no square twice")
 }
 
-type NewDives = List<Swim> where 1 <= it.size <= 5
-
 test "a drawn file reads back as the same search with just the new dives" (
   draw: Draw,
-  swims: NewDives,
+  new_dives: NewDives,
   is_wide: Bool,
 ) {
   drawn = if is_wide { draw.case_in(30, 2) } else { draw.case() }
-  text = Case { ..drawn, left: drawn.left + swims.size }.file()
+  text = Case { ..drawn, left: drawn.left + new_dives.size }.file()
   before = parse(text)
-  expect before.empty_dives == drawn.dives.map(legs => dive_along(legs))
-  dives = swims.map(swim => dive_along(swim.legs(drawn.seabeds.size)))
+  expect before.empty_dives == drawn.dives.map(parts => dive_of(parts))
+  dives = new_dives.map(added => dive_of(added.fitted(drawn.seabeds.size)))
 
   expected = Search { ..before, empty_dives: before.empty_dives + dives }
   expect parse(with_empty_dives(text, before.bay, dives)) == expected
