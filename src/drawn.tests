@@ -31,6 +31,18 @@ pub fn Number.is_percentage(self) -> Bool { @text.has('%') }
 // Beside a percentage, this looks like one that has lost its sign.
 pub fn Number.is_bare(self) -> Bool { not @is_percentage() and @top >= @bottom }
 
+// A file can't have a bare number beside a percentage, so one kind is then written another way.
+type Spelling = as_drawn | with_percentages | without_percentages
+
+// Every spelling has the same value.
+fn Number.spelled(self, spelling: Spelling) -> Text {
+  match spelling {
+    :with_percentages if @is_bare() => "{100 * @top / @bottom}%"
+    :without_percentages if @is_percentage() => "{@top}/{@bottom}"
+    else => copy @text
+  }
+}
+
 pub type Chance = Number where it.top <= it.bottom
 pub type Side = Int where 1 <= it <= 30
 type Columns = Int where 1 <= it <= 4
@@ -184,16 +196,16 @@ pub fn Case.typed_dive(self, parts: [DrawnPart]) -> Text {
 
 pub fn Case.file(self) -> Text {
   closed = List.filled_by(@seabeds.size, at => at).filter(square => @seabeds[square].is_closed)
-  weights = @unmixed(@accounts.map(account => account.weight))
-  accounts = List.filled_by(@accounts.size, at => {
-    shares = @accounts[at].shares
-    "account {weights[at]} {@accounts[at].name}\n{@rows_of(shares, @unmixed(shares))}"
+  weight_spelling = @spelling_for(@accounts.map(account => account.weight))
+  accounts = @accounts.map(account => {
+    rows = @rows_of(account.shares, @spelling_for(account.shares))
+    "account {account.weight.spelled(weight_spelling)} {account.name}\n{rows}"
   })
 
   chances: List<Number> = @seabeds.map(seabed => seabed.chance)
   var entries: List<Text> = [
     "dives {@dives.size + @left}",
-    "detection\n{@rows_of(chances, chances.map(chance => copy chance.text))}",
+    "detection\n{@rows_of(chances, :as_drawn)}",
     accounts.join("\n\n"),
   ]
   if closed.size > 0 {
@@ -225,26 +237,18 @@ fn with_line_ends(text: Str, ends: LineEnds) -> Text {
   joined
 }
 
-// Writes the weights, or one account's numbers. If there are both percentages and bare numbers, one
-// kind is written another way, with the same value.
-fn Case.unmixed(self, numbers: [Number]) -> List<Text> {
+// Chooses how to write the weights, or one account's numbers.
+fn Case.spelling_for(self, numbers: [Number]) -> Spelling {
   is_mixed =
     numbers.any(number => number.is_percentage()) and numbers.any(number => number.is_bare())
-  numbers.map(number => {
-    if is_mixed and @style.prefers_percentages and number.is_bare() {
-      "{100 * number.top / number.bottom}%"
-    } else if is_mixed and not @style.prefers_percentages and number.is_percentage() {
-      "{number.top}/{number.bottom}"
-    } else {
-      copy number.text
-    }
-  })
+  if not is_mixed { return :as_drawn }
+  if @style.prefers_percentages { :with_percentages } else { :without_percentages }
 }
 
-fn Case.rows_of(self, numbers: [Number], take words: List<Text>) -> Text {
-  for at, number in numbers {
-    if @style.has_dots and number.top == 0 { words[at] = "." }
-  }
+fn Case.rows_of(self, numbers: [Number], spelling: Spelling) -> Text {
+  words: List<Text> = numbers.map(number => {
+    if @style.has_dots and number.top == 0 { "." } else { number.spelled(spelling) }
+  })
 
   words.chunks(@columns).map(row => "  {row.join(" ")}").join("\n")
 }
