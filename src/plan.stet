@@ -164,6 +164,7 @@ pub fn Prospects.best_plan(self) -> List<Size> {
       is_waiting == @awaits_owed_dive(square, plan[square])
     }
 
+    // So the plan is always the best one for the dives that it has used.
     invariant @puts_owed_dives_first(plan) and @no_move_helps(plan) and @has_best_first_dive(plan)
 
     best = first_largest(gains, square => waiting[square])

@@ -123,7 +123,6 @@ proof fn finished_plan_wastes_nothing(given: Prospects, plan: [Size]) {
         or given.has_hope(square, dives - 1))
   } by {
     gain_is_hope(given, square, dives)
-    if dives > 0 { gain_is_hope(given, square, dives - 1) }
   }
 }
 
